@@ -1,0 +1,57 @@
+// The street network, and which way each block may be driven.
+
+pub type CornerId = Size  // A position in `Network.corners`.
+pub type StreetId = Size  // A position in `Network.streets`.
+
+// Feet from any fixed point. The range is some 19,000 miles, and keeps a distance's square in an
+// Int.
+pub type Coordinate = Int where -100_000_000 <= it <= 100_000_000
+
+pub data Corner { name: Text, east: Coordinate, north: Coordinate }
+
+// One block, taken in one direction.
+pub data Hop { from: CornerId, to: CornerId, street: StreetId, feet: Size }
+
+pub data Block { forward: Hop, is_one_way: Bool }
+
+pub data Network { corners: List<Corner> = [], streets: List<Text> = [], blocks: List<Block> = [] }
+
+// The straight distance, rounded up so that paint is never underestimated.
+pub fn Corner.feet_to(self, other: Corner) -> Size {
+  square = (other.east - @east).pow(2) + (other.north - @north).pow(2)
+  root = square.isqrt()
+  if root * root == square { root } else { root + 1 }
+}
+
+pub fn Hop.reversed(self) -> Hop { Hop { ..self, from: @to, to: @from } }
+
+pub fn Network.find_corner(self, name: Str) -> CornerId? {
+  @corners.find_where(corner => corner.name == name)
+}
+
+// Finds the block between two corners, whether or not it may be driven that way.
+pub fn Network.hop_between(self, from: CornerId, to: CornerId) -> Hop? {
+  for block in @blocks {
+    if block.forward.from == from and block.forward.to == to { return block.forward }
+    if block.forward.from == to and block.forward.to == from { return block.forward.reversed() }
+  }
+
+  none
+}
+
+pub fn Network.allows(self, hop: Hop) -> Bool {
+  @blocks.any(block => {
+    hop == block.forward or (not block.is_one_way and hop == block.forward.reversed())
+  })
+}
+
+// For each corner, the hops that may be driven from it.
+pub fn Network.exits(self) -> List<List<Hop>> {
+  var exits = List.filled(@corners.size, List<Hop>())
+  for block in @blocks {
+    exits[block.forward.from].push(block.forward)
+    if not block.is_one_way { exits[block.forward.to].push(block.forward.reversed()) }
+  }
+
+  exits
+}
