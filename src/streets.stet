@@ -14,6 +14,9 @@ pub data Hop { from: CornerId, to: CornerId, street: StreetId, feet: Size }
 
 pub data Block { forward: Hop, is_one_way: Bool }
 
+// A piece of pavement. A block is known by its two corners, the lower first.
+pub type Spot = block(CornerId, CornerId) | corner(CornerId)
+
 pub data Network { corners: List<Corner> = [], streets: List<Text> = [], blocks: List<Block> = [] }
 
 // The straight distance, rounded up so that paint is never underestimated.
@@ -24,6 +27,8 @@ pub fn Corner.feet_to(self, other: Corner) -> Size {
 }
 
 pub fn Hop.reversed(self) -> Hop { Hop { ..self, from: @to, to: @from } }
+
+pub fn Hop.block(self) -> Spot { :block(min(@from, @to), max(@from, @to)) }
 
 pub fn Network.find_corner(self, name: Str) -> CornerId? {
   @corners.find_where(corner => corner.name == name)

@@ -1,0 +1,68 @@
+// A night's work: the streets, the truck, and the passes in the foreman's order.
+import ./clock { Seconds, Time }
+import ./streets { CornerId, Hop, Network }
+
+pub const feet_per_mile = 5280
+
+pub type Color = Text
+pub type Gallons = Decimal(2)
+
+// These ranges are far beyond any truck. They only keep the arithmetic from overflowing.
+pub type Mph = Decimal(2) where 0 < it <= 1_000_000
+pub type GallonsPerMile = Decimal(2) where 0 < it <= 1_000_000
+pub type Delay = Seconds where 0 <= it <= 60_000_000
+
+pub data Truck {
+  driving_speed: Mph,
+  painting_speed: Mph,
+  flush_time: Delay,
+  refill_time: Delay,
+  tanks: Map<Color, Gallons>,  // What each tank holds when it's full.
+}
+
+// One line, painted without stopping.
+pub data Pass {
+  name: Text,
+  color: Color,
+  hops: List<Hop>,
+  drying_time: Delay,
+  rate: GallonsPerMile,
+} where hops.size > 0
+
+pub data Job {
+  title: Text,
+  start: Time,
+  yard: CornerId,
+  network: Network,
+  truck: Truck,
+  passes: List<Pass>,
+}
+
+// Why a pass can't be painted, wherever it comes in the order.
+pub type Fault = has_gap | wrong_way(Hop) | crosses_itself | no_tank | outlasts_tank(Gallons)
+
+pub fn Pass.first_corner(self) -> CornerId { @hops[0].from }
+pub fn Pass.last_corner(self) -> CornerId { @hops[@hops.size - 1].to }
+pub fn Pass.feet(self) -> Int { @hops.sum(hop => Int(hop.feet)) }
+
+// Rounded up, so that a tank never holds less than the plan says.
+pub fn Pass.paint(self) -> Gallons {
+  Gallons.units((@feet() * @rate.units).ceil_div(feet_per_mile))
+}
+
+pub fn Pass.reversed(self) -> Pass {
+  Pass { ..self, hops: @hops.reversed().map(hop => hop.reversed()) }
+}
+
+pub fn Job.fault_in(self, pass: Pass) -> Fault? {
+  for at, hop in pass.hops {
+    if at > 0 and pass.hops[at - 1].to != hop.from { return :has_gap }
+    if not @network.allows(hop) { return :wrong_way(hop) }
+    if pass.hops[..at].any(earlier => earlier.to == hop.to or earlier.block() == hop.block()) {
+      return :crosses_itself
+    }
+  }
+
+  capacity = @truck.tanks.get(pass.color) else return :no_tank
+  if pass.paint() > capacity { :outlasts_tank(capacity) } else { none }
+}
