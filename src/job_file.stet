@@ -1,0 +1,195 @@
+// Reads a job from the text that the foreman writes. README.md describes the format.
+import ./clock { Time }
+import ./job { Color, Delay, Gallons, GallonsPerMile, Job, Mph, Pass, Truck }
+import ./streets { Block, Coordinate, Corner, CornerId, Hop, Network }
+
+// `line_number` is none if the mistake is something that the file lacks.
+pub data Mistake { message: Text, line_number: Int? = none }
+
+type Amount = Decimal(2)
+
+// What the lines so far have said.
+type Draft {
+  title: Text? = none,
+  start: Time? = none,
+  yard: CornerId? = none,
+  driving_speed: Mph? = none,
+  painting_speed: Mph? = none,
+  flush_time: Delay? = none,
+  refill_time: Delay? = none,
+  tanks: Map<Color, Gallons> = Map(),
+  network: Network = Network {},
+  passes: List<Pass> = [],
+}
+
+fn mistake(message: Str) -> Mistake { Mistake { message } }
+
+fn expected(example: Str) -> Mistake { mistake("expected something like \"{example}\"") }
+
+fn missing(example: Str) -> Mistake { mistake("it needs a line such as \"{example}\"") }
+
+// Returns a line's first word and the rest, without any comment.
+fn split_keyword(line: Str) -> (Str, Str) {
+  content = line.cut('#').0.trim()
+  keyword = content.words().first() else return ("", "")
+  (keyword, content.trim_prefix(keyword).trim())
+}
+
+// Reads an amount such as "16.5 gal".
+fn parse_hundredths(text: Str, unit: Str) -> Int {
+  [digits, word] = text.words().list() else fail expected("10 {unit}")
+  if word != unit { fail expected("10 {unit}") }
+  wrong = mistake("{digits} should be a number from 0 to 1000000, with two decimals at most")
+  amount = Amount.read(digits) else fail wrong
+  if amount < 0 or amount > 1_000_000 { fail wrong }
+  amount.units
+}
+
+fn parse_positive(text: Str, unit: Str) -> Int {
+  hundredths = parse_hundredths(text, unit)
+  if hundredths == 0 { fail mistake("it has to be more than 0 {unit}") }
+  hundredths
+}
+
+// Rounds up to a whole second.
+fn parse_minutes(text: Str) -> Delay { (parse_hundredths(text, "min") * 60).ceil_div(100) }
+
+fn parse_coordinate(digits: Str) -> Coordinate {
+  feet = digits.to_int() else fail mistake("{digits} should be a whole number of feet")
+  Coordinate.of(feet) else fail mistake("{digits} feet is too far away")
+}
+
+// Splits "Main St: A - B" at its colon.
+fn split_name(text: Str) -> (Str, Str)? {
+  (name, some(rest)) = text.cut(':') else return none
+  if name.is_blank() { none } else { (name.trim(), rest) }
+}
+
+fn set_once<T>(edit setting: T?, take value: T) {
+  if setting is not none { fail mistake("an earlier line already gives that") }
+  setting = value
+}
+
+fn Draft.corner_named(self, name: Str) -> CornerId {
+  @network.find_corner(name) else fail mistake("there's no corner {name} above this line")
+}
+
+fn Draft.add_tank(edit self, text: Str) {
+  (color, capacity) = split_keyword(text)
+  if @tanks.has(color) { fail mistake("there's already a {color} tank") }
+  if capacity.words().count() != 2 { fail expected("tank white 30 gal") }
+  @tanks[color] = Gallons.units(parse_positive(capacity, "gal"))
+}
+
+fn Draft.add_corner(edit self, text: Str) {
+  [name, east, north] = text.words().list() else fail expected("corner A 0 900")
+  corner = Corner { name, east: parse_coordinate(east), north: parse_coordinate(north) }
+  for other in @network.corners {
+    if other.name == name { fail mistake("there's already a corner {name}") }
+
+    // A line through one of them would be wet in the other too, and no route would know it.
+    if other.east == corner.east and other.north == corner.north {
+      fail mistake("{name} is in the same place as {other.name}")
+    }
+  }
+
+  @network.corners.push(corner)
+}
+
+// A street that's in several pieces has a line for each.
+fn Draft.add_street(edit self, text: Str) {
+  wrong = expected("street Main St: A - B > C")
+  (name, course) = split_name(text) else fail wrong
+  words = course.words().list()
+  if words.size < 3 or words.size % 2 == 0 { fail wrong }
+
+  street = @network.streets.find_where(known => known == name) else @network.streets.size
+  if street == @network.streets.size { @network.streets.push(name) }
+
+  for at in 1..words.size by 2 {
+    (left, link, right) = (words[at - 1], words[at], words[at + 1])
+    if link is not "-" | ">" | "<" { fail wrong }
+    (from, to) = (@corner_named(left), @corner_named(right))
+    if from == to { fail mistake("a block can't join {left} to itself") }
+    if @network.hop_between(from, to) is not none {
+      fail mistake("there's already a block between {left} and {right}")
+    }
+
+    hop = Hop { from, to, street, feet: @network.corners[from].feet_to(@network.corners[to]) }
+    forward = if link == "<" { hop.reversed() } else { hop }
+    @network.blocks.push(Block { forward, is_one_way: link != "-" })
+  }
+}
+
+fn Draft.add_pass(edit self, text: Str) {
+  wrong = expected("pass Main center: yellow, A B C, dry 20 min, 16.5 gal/mi")
+  (name, details) = split_name(text) else fail wrong
+  [color, course, drying, rate] = details.split(',').map(part => part.trim()) else fail wrong
+  ("dry", minutes) = split_keyword(drying) else fail wrong
+  if @passes.any(pass => pass.name == name) { fail mistake("there's already a pass named {name}") }
+  if not @tanks.has(color) { fail mistake("there's no {color} tank above this line") }
+
+  names = course.words().list()
+  var hops = List<Hop>()
+  for at in 1..names.size {
+    hop = @network.hop_between(@corner_named(names[at - 1]), @corner_named(names[at]))
+      else fail mistake("no block joins {names[at - 1]} and {names[at]}")
+    hops.push(hop)
+  }
+
+  if hops.is_empty() { fail mistake("a pass needs at least two corners") }
+  @passes.push(Pass {
+    name,
+    color,
+    hops,
+    drying_time: parse_minutes(minutes),
+    rate: GallonsPerMile.units(parse_positive(rate, "gal/mi")),
+  })
+}
+
+fn Draft.add_line(edit self, line: Str) {
+  (keyword, rest) = split_keyword(line)
+
+  // Names end up on the terminal and the printer.
+  if "{keyword}{rest}".char_list().any(char => char.is_unsafe_to_print()) {
+    fail mistake("it has a control character")
+  }
+
+  match keyword {
+    "" => {}
+    "title" => set_once(edit @title, copy rest)
+    "start" => set_once(edit @start, clock.parse(rest) else fail expected("start 22:00"))
+    "yard" => set_once(edit @yard, @corner_named(rest))
+    "drive" => set_once(edit @driving_speed, Mph.units(parse_positive(rest, "mph")))
+    "paint" => set_once(edit @painting_speed, Mph.units(parse_positive(rest, "mph")))
+    "flush" => set_once(edit @flush_time, parse_minutes(rest))
+    "refill" => set_once(edit @refill_time, parse_minutes(rest))
+    "tank" => @add_tank(rest)
+    "corner" => @add_corner(rest)
+    "street" => @add_street(rest)
+    "pass" => @add_pass(rest)
+    else => fail mistake("a line can't begin with \"{keyword}\"")
+  }
+}
+
+pub fn parse(text: Str) -> Job {
+  var draft = Draft {}
+  for at, line in text.lines() {
+    draft.add_line(line.replace("\t", " ")) catch e { fail Mistake { ..e, line_number: at + 1 } }
+  }
+
+  Job {
+    title: draft.title else "Striping",
+    start: draft.start else fail missing("start 22:00"),
+    yard: draft.yard else fail missing("yard A"),
+    network: draft.network,
+    truck: Truck {
+      driving_speed: draft.driving_speed else fail missing("drive 15 mph"),
+      painting_speed: draft.painting_speed else fail missing("paint 5 mph"),
+      flush_time: draft.flush_time else fail missing("flush 8 min"),
+      refill_time: draft.refill_time else fail missing("refill 20 min"),
+      tanks: draft.tanks,
+    },
+    passes: draft.passes,
+  }
+}
