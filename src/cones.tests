@@ -1,0 +1,43 @@
+import ./samples
+
+// Each street with the minute that it reopens, and the corner where a crossing line holds it.
+fn outline(passes: [Str]) -> Text {
+  night = samples.six_corners_job(passes)
+  network = night.network
+  rows = schedule(network, plan.make(night).steps).map(found => {
+    crossing = if found.crossing is some(corner) {
+      " at {network.corners[corner].name}"
+    } else {
+      ""
+    }
+
+    "{network.streets[found.street]} {found.line.dry_at / 60}{crossing}"
+  })
+
+  rows.join(", ")
+}
+
+test "a street that no paint touches isn't listed" {
+  expect outline([]) == ""
+  expect outline(["one: white, A B, dry 30 min, 1 gal/mi"]) == "Top 40"
+}
+
+test "a cross street waits for the line through its corner" {
+  expect outline(["one: white, A B C, dry 30 min, 1 gal/mi"]) == "Middle 40 at B, Top 50"
+}
+
+test "the slowest line decides, even if it wasn't painted last" {
+  expect outline([
+    "slow: white, A B, dry 90 min, 1 gal/mi",
+    "fast: white, B C, dry 1 min, 1 gal/mi",
+  ]) == "Top 100"
+}
+
+test "a dry street stays closed for a line that will cross it later" {
+  expect outline(["one: white, E B, dry 1 min, 1 gal/mi", "two: white, C B A, dry 5 min, 1 gal/mi"])
+    == "Middle 31 at B, Top 41"
+}
+
+test "a pass that turns a corner closes both streets" {
+  expect outline(["one: white, A D E, dry 5 min, 1 gal/mi"]) == "West 15, Bottom 25"
+}
