@@ -20,10 +20,20 @@ fn hour_and_minute(time: Time) -> Text {
   "{(time % day / 3600).zero_pad(2)}:{(time / 60 % 60).zero_pad(2)}"
 }
 
-pub fn to_the_second(time: Time) -> Text { "{hour_and_minute(time)}:{(time % 60).zero_pad(2)}" }
+// A time of day means its first coming after the start. Any later one says how many dates on it is.
+fn day_mark(time: Time, start: Time) -> Text {
+  if time - start < day { "" } else { "+{time / day}d" }
+}
+
+pub fn to_the_second(time: Time, start: Time) -> Text {
+  "{hour_and_minute(time)}:{(time % 60).zero_pad(2)}{day_mark(time, start)}"
+}
 
 // Rounds up, so that nobody acts on it early.
-pub fn to_the_minute(time: Time) -> Text { hour_and_minute(time.round_up(60)) }
+pub fn to_the_minute(time: Time, start: Time) -> Text {
+  rounded = time.round_up(60)
+  "{hour_and_minute(rounded)}{day_mark(rounded, start)}"
+}
 
 pub fn span(seconds: Seconds) -> Text {
   if seconds < 60 { return "{seconds}s" }
@@ -37,10 +47,7 @@ pub fn span(seconds: Seconds) -> Text {
 
 expect parse("22:30") == 81_000 and parse("0:05") == 300
 expect ["24:00", "22:60", "22", "22:5", "-1:00", "10:30pm"].all(text => parse(text) is none)
-expect to_the_second(day + 3661) == "01:01:01"
-
-expect to_the_minute(3600) == "01:00"
-  and to_the_minute(3601) == "01:01"
-  and to_the_minute(day - 1) == "00:00"
-
+expect to_the_second(day + 3661, 81_000) == "01:01:01"
+expect [3600, 3601, day - 1].map(time => to_the_minute(time, 60)) == ["01:00", "01:01", "00:00"]
+expect to_the_minute(day + 80_999, 81_000) == "22:30+1d"
 expect [0, 59, 60, 65, 3600, 3601].map(span) == ["0s", "59s", "1m", "1m05s", "1h00m", "1h01m"]

@@ -1,0 +1,92 @@
+// The crew's timed sheet.
+import ./clock { Time }
+import ./cones
+import ./job { Job }
+import ./plan { Plan, Step, Stripe }
+import ./streets { Hop }
+import ./words
+
+pub table Verb | word: Str {
+  drive        | "Drive"
+  paint        | "PAINT"
+  wait         | "WAIT"
+  detour       | "DETOUR"
+  flush        | "FLUSH"
+  refill       | "REFILL"
+}
+
+pub data Row { start: Time, verb: Verb, text: Text }
+
+fn drive_text(night: Job, hops: [Hop]) -> Text {
+  "{night.network.streets[hops[0].street]} {words.course(night.network, hops)}"
+}
+
+fn paint_text(night: Job, turn: Size, stripe: Stripe) -> Text {
+  pass = stripe.pass
+  course = words.course(night.network, pass.hops)
+  "#{turn + 1} {pass.name}, {pass.color}, {course}, {pass.paint()} of {stripe.tank} gal"
+}
+
+fn row_for(night: Job, step: Step) -> Row {
+  here = night.network.corners[step.corner].name
+  span = clock.span(step.end - step.start)
+  (verb, text): (Verb, Text) = match step.action {
+    :drive(leg) => (:drive, drive_text(night, [leg.hop]))
+    :paint(stripe) => (:paint, paint_text(night, step.turn, stripe))
+    :wait(conflict) => (:wait, "{span} at {here}: {words.crossing(night, conflict)}")
+    :detour(conflict) => (:detour, words.crossing(night, conflict))
+    :flush(color) => (:flush, "{span} at {here}, and change to {color}")
+    :refill => (:refill, "{span} at {here}, and fill every tank")
+  }
+
+  Row { start: step.start, verb, text }
+}
+
+// Blocks that are driven one after another along a street share a row.
+pub fn rows(night: Job, steps: [Step]) -> List<Row> {
+  var found = List<Row>(), driven = List<Hop>()
+  for step in steps {
+    if step.action is :drive(leg) and driven.last()?.street == leg.hop.street {
+      driven.push(leg.hop)
+      found[found.size - 1].text = drive_text(night, driven)
+    } else {
+      found.push(row_for(night, step))
+      driven = if step.action is :drive(leg) { [leg.hop] } else { [] }
+    }
+  }
+
+  found
+}
+
+pub fn text(night: Job, planned: Plan) -> Text {
+  truck = night.truck
+  driving = truck.driving_speed.text().without_trailing_zeros()
+  painting = truck.painting_speed.text().without_trailing_zeros()
+  yard = night.network.corners[night.yard].name
+  var page = """
+    {night.title}: crew sheet
+    {night.passes.size.with_noun("pass", "passes")}, {words.totals(planned)}
+    Leave {yard} with full tanks and a clean gun. Drive at {driving} mph, paint at {painting} mph.
+    Never run ahead of these times. If you fall behind, don't catch up: make every
+    later time, and the cones, later by as much.
+
+    """
+
+  for turn in 0..=night.passes.size {
+    page.add("\n")
+    for row in rows(night, planned.turn(turn)) {
+      page.add(
+        "{clock.to_the_second(row.start, night.start)}  {row.verb.word.pad_end(6)}  {row.text}\n"
+      )
+    }
+  }
+
+  page.add("{clock.to_the_second(planned.end, night.start)}  Done    at {yard}\n\nCONES UP\n")
+  for reopening in cones.schedule(night.network, planned.steps) {
+    time = clock.to_the_minute(reopening.line.dry_at, night.start)
+    street = night.network.streets[reopening.street]
+    page.add("{time}  {street}, once {words.last_line(night.network, reopening)} is dry\n")
+  }
+
+  page
+}

@@ -1,0 +1,46 @@
+import ./samples
+
+test "a sheet has every kind of step, and then the cones" {
+  night = samples.six_corners_job([
+    "Top center: yellow, A B C, dry 30.5 min, 10 gal/mi",
+    "East edge: white, C F, dry 3 min, 20 gal/mi",
+    "West edge: white, A D, dry 1 min, 20 gal/mi",
+  ])
+  expect text(night, plan.make(night)) == """
+    Striping: crew sheet
+    3 passes, 14m30s waiting, 1 flush, 1 refill
+    Leave A with full tanks and a clean gun. Drive at 30 mph, paint at 6 mph.
+    Never run ahead of these times. If you fall behind, don't catch up: make every
+    later time, and the cones, later by as much.
+
+    00:00:00  PAINT   #1 Top center, yellow, east A-B-C, 20.00 of 30.00 gal
+
+    00:20:00  FLUSH   5m at C, and change to white
+    00:25:00  PAINT   #2 East edge, white, south C-F, 20.00 of 30.00 gal
+
+    00:35:00  WAIT    3m at F: would cross #2 on East C-F at 00:35:00, dry 00:38:00
+    00:38:00  Drive   East north F-C
+    00:40:00  WAIT    10m30s at C: would cross #1 on Top B-C at 00:40:00, dry 00:50:30
+    00:50:30  Drive   Top west C-B-A
+    00:54:30  REFILL  15m at A, and fill every tank
+    01:09:30  PAINT   #3 West edge, white, south A-D, 20.00 of 30.00 gal
+
+    01:19:30  WAIT    1m at D: would cross #3 on West A-D at 01:19:30, dry 01:20:30
+    01:20:30  Drive   West north D-A
+    01:22:30  Done    at A
+
+    CONES UP
+    00:38  East, once #2 is dry
+    00:41  Middle, once #1 across B is dry
+    00:51  Top, once #1 is dry
+    01:21  West, once #3 is dry
+
+    """
+}
+
+test "a detour says what it avoids" {
+  night = samples.six_corners_job(["top: white, A B, dry 30 min, 10 gal/mi"])
+  expect text(night, plan.make(night)).contains(
+    "00:10:00  DETOUR  would cross #1 on Top A-B at 00:10:00, dry 00:40:00\n00:10:00  Drive   Middle south B-E\n"
+  )
+}

@@ -1,0 +1,76 @@
+// The phrases that the screen and the crew's sheet share.
+import ./clock
+import ./cones { Reopening }
+import ./job { Job, Pass }
+import ./plan { Plan, Refusal }
+import ./streets { CornerId, Hop, Network, Spot }
+import ./wet { Conflict }
+
+// The compass direction from the first corner to the last.
+pub fn heading(network: Network, hops: [Hop]) -> Str {
+  from = network.corners[hops[0].from]
+  to = network.corners[hops[hops.size - 1].to]
+  (east, north) = (to.east - from.east, to.north - from.north)
+  if east == 0 and north == 0 { return "loop" }
+  if east.abs() > north.abs() {
+    return if east > 0 { "east" } else { "west" }
+  }
+
+  if north > 0 { "north" } else { "south" }
+}
+
+// Such as "east E-F-G".
+pub fn course(network: Network, hops: [Hop]) -> Text {
+  rest = hops.map(hop => "-{network.corners[hop.to].name}").join("")
+  "{heading(network, hops)} {network.corners[hops[0].from].name}{rest}"
+}
+
+fn block(network: Network, from: CornerId, to: CornerId) -> Text {
+  hop = network.hop_between(from, to) else panic("paint is only ever on a block of the network")
+  "{network.streets[hop.street]} {network.corners[from].name}-{network.corners[to].name}"
+}
+
+fn place(network: Network, spot: Spot) -> Text {
+  match spot {
+    :block(from, to) => "on {block(network, from, to)}"
+    :corner(corner) => "in corner {network.corners[corner].name}"
+  }
+}
+
+// Such as "would cross #1 on Main St G-H at 22:09:01, dry 22:34:01".
+pub fn crossing(night: Job, conflict: Conflict) -> Text {
+  reached = clock.to_the_second(conflict.reached_at, night.start)
+  dry = clock.to_the_second(conflict.line.dry_at, night.start)
+  "would cross #{conflict.line.pass + 1} {place(night.network, conflict.spot)} at {reached}, dry {dry}"
+}
+
+// Which line keeps a street closed the longest.
+pub fn last_line(network: Network, reopening: Reopening) -> Text {
+  corner = reopening.crossing else return "#{reopening.line.pass + 1}"
+  "#{reopening.line.pass + 1} across {network.corners[corner].name}"
+}
+
+pub fn totals(planned: Plan) -> Text {
+  flushes = planned.steps.count(step => step.action is :flush(_)).with_noun("flush", "flushes")
+  refills = planned.steps.count(step => step.action is :refill).with_noun("refill", "refills")
+  "{clock.span(plan.time_waiting(planned.steps))} waiting, {flushes}, {refills}"
+}
+
+fn fault(network: Network, pass: Pass, reason: job.Fault) -> Text {
+  match reason {
+    :has_gap => "skips a block"
+    :wrong_way(hop) => "would go the wrong way on {block(network, hop.from, hop.to)}"
+    :crosses_itself => "would run into its own wet line, so split it in two"
+    :no_tank => "needs a {pass.color} tank"
+    :outlasts_tank(capacity) =>
+      "needs {pass.paint()} gal and the tank holds {capacity}, so split it up"
+  }
+}
+
+pub fn refusal(network: Network, reason: Refusal) -> Text {
+  match reason {
+    :bad_pass(pass, why) => "{pass.name} {fault(network, pass, why)}"
+    :no_route(from, to) =>
+      "no legal route leads from {network.corners[from].name} to {network.corners[to].name}"
+  }
+}
