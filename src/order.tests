@@ -1,0 +1,28 @@
+import ./samples { six_corners_job }
+
+const top = "top: white, A B C, dry 30 min, 1 gal/mi"
+const bottom = "bottom: white, D E F, dry 30 min, 1 gal/mi"
+
+test "an edit gives the plan of a job that was written that way" {
+  var order = Order(six_corners_job([top, bottom]))
+  order.apply(:swap_with_next(0))
+  order.apply(:reverse_pass(1))
+  expect order == Order(six_corners_job([bottom, top.replace("A B C", "C B A")]))
+}
+
+test "making an edit again undoes it" {
+  change = each(Edit.swap_with_next(0), Edit.reverse_pass(0))
+  before = Order(six_corners_job([top, bottom]))
+  var order = copy before
+  order.apply(change)
+  expect order != before
+  order.apply(change)
+  expect order == before
+}
+
+test "a pass can't be reversed against a one-way street" {
+  before = Order(six_corners_job([top, bottom]))
+  var order = copy before
+  expect order.apply(:reverse_pass(1)) fails :bad_pass(_, :wrong_way(_))
+  expect order == before
+}
