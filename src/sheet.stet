@@ -17,6 +17,10 @@ pub table Verb | word: Str {
 
 pub data Row { start: Time, verb: Verb, text: Text }
 
+pub fn Row.line(self, night: Job) -> Text {
+  "{clock.to_the_second(@start, night.start)}  {@verb.word.pad_end(6)}  {@text}"
+}
+
 fn drive_text(night: Job, hops: [Hop]) -> Text {
   "{night.network.streets[hops[0].street]} {words.course(night.network, hops)}"
 }
@@ -74,11 +78,7 @@ pub fn text(night: Job, planned: Plan) -> Text {
 
   for turn in 0..=night.passes.size {
     page.add("\n")
-    for row in rows(night, planned.turn(turn)) {
-      page.add(
-        "{clock.to_the_second(row.start, night.start)}  {row.verb.word.pad_end(6)}  {row.text}\n"
-      )
-    }
+    for row in rows(night, planned.turn(turn)) { page.add("{row.line(night)}\n") }
   }
 
   page.add("{clock.to_the_second(planned.end, night.start)}  Done    at {yard}\n\nCONES UP\n")

@@ -1,0 +1,115 @@
+// The main page: the list of passes, and what it takes to get to the one that's selected.
+import extra/term_ui as ui
+import extra/tui { Style }
+import ./app { App }
+import ./clock
+import ./order { Order }
+import ./plan { Step }
+import ./sheet
+import ./styles
+import ./words
+
+table Column | title: Str  | width: ui.Length | align: ui.Align {
+  number     | "#"         | :fixed(3)        | :right
+  pass       | "Pass"      | :fill            | :left
+  color      | "Color"     | :fixed(6)        | :left
+  heading    | "Way"       | :fixed(5)        | :left
+  drying     | "Dry"       | :fixed(5)        | :right
+  start      | "Start"     | :fixed(8)        | :left
+  stops      | "Stops"     | :fixed(12)       | :left
+  wet_paint  | "Wet paint" | :fixed(18)       | :left
+}
+
+table verb_style(verb: sheet.Verb) -> Style {
+  :drive            => styles.driving
+  :paint            => styles.strong
+  :wait or :detour  => styles.warning
+  :flush or :refill => styles.stop
+}
+
+pub fn show(edit state: App) {
+  columns = Column.all.map(column => {
+    ui.TableColumn { title: column.title, width: column.width, align: column.align }
+  })
+
+  state.selected = ui.table_list(
+    "passes",
+    columns,
+    state.pass_count() + 1,
+    state.selected,
+    (row, at) => {
+      column = Column.all[at]
+      (text, style) = cell(state.order, row, column)
+      ui.label(
+        text,
+        style: if row == state.selected { Style {} } else { style },
+        align: column.align,
+      )
+    },
+  )
+  steps_panel(state.order, state.selected)
+
+  if ui.is_pressed(:char('k')) and state.selected > 0 { state.selected -= 1 }
+  if ui.is_pressed(:char('j')) and state.selected < state.pass_count() { state.selected += 1 }
+  if ui.is_pressed(:char('K')) { state.move_earlier() }
+  if ui.is_pressed(:char('J')) { state.move_later() }
+  if ui.is_pressed(:char('r')) { state.reverse_selected() }
+  if ui.is_pressed(:char('u')) { state.undo() }
+}
+
+fn cell(running_order: Order, row: Size, column: Column) -> (Text, Style) {
+  night = running_order.job
+  steps = running_order.plan.turn(row)
+  pass = night.passes.get(row) else {
+    return match column {
+      :pass => ("Back to {night.network.corners[night.yard].name}", styles.quiet)
+      :wet_paint => (wet_paint_summary(steps), styles.warning)
+      else => ("", Style {})
+    }
+  }
+
+  match column {
+    :number => ("{row + 1}", styles.quiet)
+    :pass => (pass.name, Style {})
+    :color => (pass.color, styles.paint(pass.color))
+    :heading => (words.heading(night.network, pass.hops), Style {})
+    :drying => (clock.span(pass.drying_time), Style {})
+    :start => (clock.to_the_second(steps[steps.size - 1].start, night.start), Style {})
+    :stops => (stops_summary(steps), styles.stop)
+    :wet_paint => (wet_paint_summary(steps), styles.warning)
+  }
+}
+
+fn stops_summary(steps: [Step]) -> Text {
+  var parts = List<Text>()
+  if steps.any(step => step.action is :flush(_)) { parts.push("flush") }
+  if steps.any(step => step.action is :refill) { parts.push("refill") }
+  parts.join("+")
+}
+
+fn wet_paint_summary(steps: [Step]) -> Text {
+  var parts = List<Text>()
+  if steps.any(step => step.action is :detour(_)) { parts.push("detour") }
+  waiting = plan.time_waiting(steps)
+  if waiting > 0 { parts.push("wait {clock.span(waiting)}") }
+  parts.join("+")
+}
+
+fn steps_panel(running_order: Order, turn: Size) {
+  night = running_order.job
+  rows = sheet.rows(night, running_order.plan.turn(turn))
+  title: Text = if turn < night.passes.size { "Getting to #{turn + 1}" } else { "Getting back" }
+  ui.panel(title, height: :fill, children: () => ui.with_size((width, height) => {
+    if rows.sum(row => tui.wrap([tui.Run { text: row.line(night) }], width).size) <= height {
+      for row in rows { ui.text(row.line(night), style: verb_style(row.verb)) }
+    } else {
+      wet_rows_only(rows)
+    }
+  }))
+}
+
+fn wet_rows_only(rows: [sheet.Row]) {
+  wet_rows = rows.filter(row => row.verb is :wait | :detour)
+  if wet_rows.is_empty() { ui.label("No wet paint is in the way.", style: styles.good) }
+  for row in wet_rows { ui.text("{row.verb.word} {row.text}", style: styles.warning) }
+}
