@@ -5,9 +5,15 @@ import ./words
 
 pub type Notice = info(Text) | warning(Text)
 
+pub type Page = order | cones | sheet
+
+pub fn Page.next(self) -> Page { Page.all[(Int(self) + 1) % Page.all.size] }
+
 pub data App {
   order: Order,
   selected: Size = 0,  // A pass, or the row below the last, which is the drive home.
+  selected_street: Size = 0,
+  page: Page = :order,
   edits: List<Edit> = [],
   notice: Notice? = none,
 }

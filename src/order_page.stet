@@ -3,9 +3,11 @@ import extra/term_ui as ui
 import extra/tui { Style }
 import ./app { App }
 import ./clock
+import ./cones_page
 import ./order { Order }
 import ./plan { Step }
 import ./sheet
+import ./street_map
 import ./styles
 import ./words
 
@@ -27,27 +29,24 @@ table verb_style(verb: sheet.Verb) -> Style {
   :flush or :refill => styles.stop
 }
 
-pub fn show(edit state: App) {
-  columns = Column.all.map(column => {
-    ui.TableColumn { title: column.title, width: column.width, align: column.align }
-  })
+// On a wide screen, the columns share the spare room instead of leaving it all to the names.
+fn Column.width_in(self, screen_width: Size) -> ui.Length {
+  if @width is :fixed(cells) and screen_width > 100 {
+    :fixed(cells * screen_width / 100)
+  } else {
+    @width
+  }
+}
 
-  state.selected = ui.table_list(
-    "passes",
-    columns,
-    state.pass_count() + 1,
-    state.selected,
-    (row, at) => {
-      column = Column.all[at]
-      (text, style) = cell(state.order, row, column)
-      ui.label(
-        text,
-        style: if row == state.selected { Style {} } else { style },
-        align: column.align,
-      )
-    },
-  )
-  steps_panel(state.order, state.selected)
+pub fn show(edit state: App) {
+  ui.with_size((width, height) => {
+    pass_list(edit state, width, min(state.pass_count() + 2, height * 47 / 100))
+    steps_panel(state.order, state.selected)
+    ui.row(height: :fixed(height / 3), children: () => {
+      map_panel(state.order, state.selected)
+      cones_page.panel(state.order, state.selected)
+    })
+  })
 
   if ui.is_pressed(:char('k')) and state.selected > 0 { state.selected -= 1 }
   if ui.is_pressed(:char('j')) and state.selected < state.pass_count() { state.selected += 1 }
@@ -55,6 +54,26 @@ pub fn show(edit state: App) {
   if ui.is_pressed(:char('J')) { state.move_later() }
   if ui.is_pressed(:char('r')) { state.reverse_selected() }
   if ui.is_pressed(:char('u')) { state.undo() }
+}
+
+fn pass_list(edit state: App, width: Size, height: Size) {
+  columns = Column.all.map(column => {
+    ui.TableColumn { title: column.title, width: column.width_in(width), align: column.align }
+  })
+
+  (count, selected) = (state.pass_count() + 1, state.selected)
+  state.selected = ui.table_list(
+    "passes",
+    columns,
+    count,
+    selected,
+    height: :fixed(height),
+    cell: (row, at) => {
+      column = Column.all[at]
+      (text, style) = cell(state.order, row, column)
+      ui.label(text, style: if row == selected { Style {} } else { style }, align: column.align)
+    },
+  )
 }
 
 fn cell(running_order: Order, row: Size, column: Column) -> (Text, Style) {
@@ -100,8 +119,10 @@ fn steps_panel(running_order: Order, turn: Size) {
   rows = sheet.rows(night, running_order.plan.turn(turn))
   title: Text = if turn < night.passes.size { "Getting to #{turn + 1}" } else { "Getting back" }
   ui.panel(title, height: :fill, children: () => ui.with_size((width, height) => {
-    if rows.sum(row => tui.wrap([tui.Run { text: row.line(night) }], width).size) <= height {
-      for row in rows { ui.text(row.line(night), style: verb_style(row.verb)) }
+    if rows.sum(row => row.lines(night, width).size) <= height {
+      for row in rows {
+        for line in row.lines(night, width) { ui.label(line, style: verb_style(row.verb)) }
+      }
     } else {
       wet_rows_only(rows)
     }
@@ -111,5 +132,14 @@ fn steps_panel(running_order: Order, turn: Size) {
 fn wet_rows_only(rows: [sheet.Row]) {
   wet_rows = rows.filter(row => row.verb is :wait | :detour)
   if wet_rows.is_empty() { ui.label("No wet paint is in the way.", style: styles.good) }
-  for row in wet_rows { ui.text("{row.verb.word} {row.text}", style: styles.warning) }
+  for row in wet_rows {
+    ui.text("{row.verb.word} {row.parts.join(" ")}", style: styles.warning)
+  }
+}
+
+fn map_panel(running_order: Order, turn: Size) {
+  now = clock.to_the_second(street_map.setting_out(running_order, turn).0, running_order.job.start)
+  ui.panel("{now}  {street_map.legend}", width: :fill, children: () => {
+    ui.canvas((edit frame) => street_map.draw(edit frame, running_order, turn))
+  })
 }

@@ -128,6 +128,18 @@ pub fn Plan.turn(self, turn: Size) -> [Step] {
   @steps[first..@steps.partition_point(step => step.turn <= turn)]
 }
 
+// The lines that are on the road as a turn begins.
+pub fn Plan.paint_before(self, turn: Size) -> WetPaint {
+  var paint = WetPaint()
+  for step in @steps {
+    if step.turn < turn and step.action is :paint(stripe) {
+      paint.add(step.turn, stripe.legs, stripe.pass.drying_time)
+    }
+  }
+
+  paint
+}
+
 pub fn time_waiting(steps: [Step]) -> Seconds {
   steps.sum(step => if step.action is :wait(_) { step.end - step.start } else { 0 })
 }

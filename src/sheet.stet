@@ -1,10 +1,13 @@
 // The crew's timed sheet.
+import extra/tui
 import ./clock { Time }
 import ./cones
 import ./job { Job }
 import ./plan { Plan, Step, Stripe }
 import ./streets { Hop }
 import ./words
+
+const page_width = 78
 
 pub table Verb | word: Str {
   drive        | "Drive"
@@ -15,10 +18,20 @@ pub table Verb | word: Str {
   refill       | "REFILL"
 }
 
-pub data Row { start: Time, verb: Verb, text: Text }
+// On the sheet, each part begins a new line.
+pub data Row { start: Time, verb: Verb, parts: List<Text> }
 
-pub fn Row.line(self, night: Job) -> Text {
-  "{clock.to_the_second(@start, night.start)}  {@verb.word.pad_end(6)}  {@text}"
+// Later lines are indented, so that a time in the text can't be taken for a step's.
+pub fn Row.lines(self, night: Job, width: Size) -> List<Text> {
+  margin = "{clock.to_the_second(@start, night.start)}  {@verb.word.pad_end(6)}  "
+  var lines = List<Text>()
+  room = max(width - margin.size, 1)
+  for at, runs in @parts.flat_map(part => tui.wrap([tui.Run { text: part }], room)) {
+    content = runs.map(run => run.text).join("")
+    lines.push("{if at == 0 { margin } else { " ".repeat(margin.size) }}{content.trim_end()}")
+  }
+
+  lines
 }
 
 fn drive_text(night: Job, hops: [Hop]) -> Text {
@@ -34,16 +47,16 @@ fn paint_text(night: Job, turn: Size, stripe: Stripe) -> Text {
 fn row_for(night: Job, step: Step) -> Row {
   here = night.network.corners[step.corner].name
   span = clock.span(step.end - step.start)
-  (verb, text): (Verb, Text) = match step.action {
-    :drive(leg) => (:drive, drive_text(night, [leg.hop]))
-    :paint(stripe) => (:paint, paint_text(night, step.turn, stripe))
-    :wait(conflict) => (:wait, "{span} at {here}: {words.crossing(night, conflict)}")
-    :detour(conflict) => (:detour, words.crossing(night, conflict))
-    :flush(color) => (:flush, "{span} at {here}, and change to {color}")
-    :refill => (:refill, "{span} at {here}, and fill every tank")
+  (verb, parts): (Verb, List<Text>) = match step.action {
+    :drive(leg) => (:drive, [drive_text(night, [leg.hop])])
+    :paint(stripe) => (:paint, [paint_text(night, step.turn, stripe)])
+    :wait(conflict) => (:wait, ["{span} at {here}:", "{words.crossing(night, conflict)}"])
+    :detour(conflict) => (:detour, [words.crossing(night, conflict)])
+    :flush(color) => (:flush, ["{span} at {here}, and change to {color}"])
+    :refill => (:refill, ["{span} at {here}, and fill every tank"])
   }
 
-  Row { start: step.start, verb, text }
+  Row { start: step.start, verb, parts }
 }
 
 // Blocks that are driven one after another along a street share a row.
@@ -52,7 +65,7 @@ pub fn rows(night: Job, steps: [Step]) -> List<Row> {
   for step in steps {
     if step.action is :drive(leg) and driven.last()?.street == leg.hop.street {
       driven.push(leg.hop)
-      found[found.size - 1].text = drive_text(night, driven)
+      found[found.size - 1].parts = [drive_text(night, driven)]
     } else {
       found.push(row_for(night, step))
       driven = if step.action is :drive(leg) { [leg.hop] } else { [] }
@@ -78,7 +91,9 @@ pub fn text(night: Job, planned: Plan) -> Text {
 
   for turn in 0..=night.passes.size {
     page.add("\n")
-    for row in rows(night, planned.turn(turn)) { page.add("{row.line(night)}\n") }
+    for row in rows(night, planned.turn(turn)) {
+      for line in row.lines(night, page_width) { page.add("{line}\n") }
+    }
   }
 
   page.add("{clock.to_the_second(planned.end, night.start)}  Done    at {yard}\n\nCONES UP\n")

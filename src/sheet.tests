@@ -18,14 +18,17 @@ test "a sheet has every kind of step, and then the cones" {
     00:20:00  FLUSH   5m at C, and change to white
     00:25:00  PAINT   #2 East edge, white, south C-F, 20.00 of 30.00 gal
 
-    00:35:00  WAIT    3m at F: would cross #2 on East C-F at 00:35:00, dry 00:38:00
+    00:35:00  WAIT    3m at F:
+                      would cross #2 on East C-F at 00:35:00, dry 00:38:00
     00:38:00  Drive   East north F-C
-    00:40:00  WAIT    10m30s at C: would cross #1 on Top B-C at 00:40:00, dry 00:50:30
+    00:40:00  WAIT    10m30s at C:
+                      would cross #1 on Top B-C at 00:40:00, dry 00:50:30
     00:50:30  Drive   Top west C-B-A
     00:54:30  REFILL  15m at A, and fill every tank
     01:09:30  PAINT   #3 West edge, white, south A-D, 20.00 of 30.00 gal
 
-    01:19:30  WAIT    1m at D: would cross #3 on West A-D at 01:19:30, dry 01:20:30
+    01:19:30  WAIT    1m at D:
+                      would cross #3 on West A-D at 01:19:30, dry 01:20:30
     01:20:30  Drive   West north D-A
     01:22:30  Done    at A
 

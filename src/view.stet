@@ -3,17 +3,11 @@ import extra/term_ui as ui
 import extra/tui { Run, Style }
 import ./app { App }
 import ./clock
+import ./cones_page
 import ./order_page
+import ./sheet
 import ./styles
 import ./words
-
-const key_hints = [
-  ("↑↓", "select"),
-  ("J K", "move"),
-  ("r", "reverse"),
-  ("u", "undo"),
-  ("q", "quit"),
-]
 
 // This runs again after every key, so it changes the state only inside a handler.
 pub fn show(edit state: App) {
@@ -24,9 +18,15 @@ pub fn show(edit state: App) {
   })
 
   header(state)
-  order_page.show(edit state)
+  match state.page {
+    :order => order_page.show(edit state)
+    :cones => cones_page.show(state.order, edit state.selected_street)
+    :sheet => sheet_page(state)
+  }
+
   footer(state)
 
+  if ui.is_pressed(:tab) { state.page = state.page.next() }
   if ui.is_pressed(:char('q')) { ui.quit() }
 }
 
@@ -47,12 +47,29 @@ fn header(state: App) {
   })
 }
 
+fn sheet_page(state: App) {
+  text = sheet.text(state.order.job, state.order.plan)
+  lines = text.lines()
+  ui.separator()
+  ui.scroll_list("sheet", lines.size, at => ui.text(lines[at]))
+}
+
+fn key_hints(page: app.Page) -> List<(Str, Str)> {
+  var hints: List<(Str, Str)> = [("↑↓", if page is :order { "select" } else { "scroll" })]
+  if page is :order {
+    hints.extend([("J K", "move"), ("r", "reverse"), ("u", "undo")])
+  }
+
+  hints.extend([("Tab", page.next().name), ("q", "quit")])
+  hints
+}
+
 fn footer(state: App) {
   match state.notice {
     some(:info(text)) => ui.text(text, style: styles.good)
     some(:warning(text)) => ui.text(text, style: styles.warning)
     none => {
-      runs = key_hints.flat_map(((key, action)) => {
+      runs = key_hints(state.page).flat_map(((key, action)) => {
         [Run { text: key, style: styles.strong }, Run { text: " {action}  ", style: styles.quiet }]
       })
 

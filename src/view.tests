@@ -60,3 +60,15 @@ test "u takes back one edit at a time" {
   expect selection_after("jjKu") == selection_after("jj")
     and selection_after("Ju") == selection_after("")
 }
+
+test "Tab goes to the cones, to the sheet and back" {
+  expect screen_after("").contains("23:20 Canal St #4")
+  expect selection_after("\t{down}").starts_with("00:51 Main St #8 across E")
+  expect screen_after("\t\t").contains("22:00:00  Drive   Depot Rd east Yard-I")
+  expect screen_after("\t\t{end}").contains("01:25  Elm St, once #9 is dry")
+  expect screen_after("j\t\t\t") == screen_after("j")
+}
+
+test "the order can't be edited while it's out of sight" {
+  expect after("\tJr\tJr").0.order == old_town().order
+}

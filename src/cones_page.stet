@@ -1,0 +1,48 @@
+// When each street reopens: a page with a bar for each, and a small panel for the main page.
+import extra/term_ui as ui
+import extra/tui
+import ./clock
+import ./order { Order }
+import ./styles
+import ./words
+
+const columns = [
+  ui.TableColumn { title: "Cones up", width: :fixed(9) },
+  ui.TableColumn { title: "Street" },
+  ui.TableColumn { title: "Last to dry" },
+  ui.TableColumn { title: "Since the start" },
+]
+
+pub fn show(running_order: Order, edit selected: Size) {
+  (night, reopenings) = (running_order.job, running_order.reopenings)
+  last = reopenings.last()
+    else return ui.panel("", height: :fill, children: () => ui.label("No street needs cones."))
+  selected = ui.table_list("cones", columns, reopenings.size, selected, (row, column) => {
+    reopening = reopenings[row]
+    match column {
+      0 => ui.label(clock.to_the_minute(reopening.line.dry_at, night.start))
+      1 => ui.label(night.network.streets[reopening.street])
+      2 => ui.label(words.last_line(night.network, reopening))
+      else => ui.progress_bar(
+        reopening.line.dry_at - night.start,
+        last.line.dry_at - night.start,
+        styles.stop,
+      )
+    }
+  })
+}
+
+// The streets that the selected pass holds closed stand out.
+pub fn panel(running_order: Order, selected_pass: Size) {
+  night = running_order.job
+  ui.panel("Cones up", width: :percent(38), children: () => {
+    for reopening in running_order.reopenings {
+      time = clock.to_the_minute(reopening.line.dry_at, night.start)
+      style = if reopening.line.pass == selected_pass { styles.stop } else { tui.Style {} }
+      ui.label(
+        "{time} {night.network.streets[reopening.street]} #{reopening.line.pass + 1}",
+        style: style,
+      )
+    }
+  })
+}
