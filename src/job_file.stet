@@ -1,4 +1,5 @@
-// Reads a job from the text that the foreman writes. README.md describes the format.
+// Reads a job from the text that the foreman writes, and saves its order there. README.md describes
+// the format.
 import ./clock { Time }
 import ./job { Color, Delay, Gallons, GallonsPerMile, Job, Mph, Pass, Truck }
 import ./streets { Block, Coordinate, Corner, CornerId, Hop, Network }
@@ -192,4 +193,48 @@ pub fn parse(text: Str) -> Job {
     },
     passes: draft.passes,
   }
+}
+
+// The name of the pass on this line, if it's a pass.
+fn pass_name(line: Str) -> Text? {
+  spaced = line.replace("\t", " ")
+  ("pass", rest) = split_keyword(spaced) else return none
+  (try split_name(rest)).0
+}
+
+// Gives a pass's line these corners. If it has them already, its spacing is left alone.
+fn with_corners(line: Str, corners: Str) -> Text {
+  (name, some(details)) = line.cut(':') else panic("a pass that was read has a name")
+  var fields = details.split(',').list()
+  if fields[1].words().list().join(" ") == corners { return line }
+  course = " {corners}"
+  fields[1] = course
+  "{name}:{fields.join(",")}"
+}
+
+// Rewrites the text that a job was read from, to give its passes their new order and directions.
+// A pass takes its own line's comment with it, and every other line stays as it was.
+pub fn with_order(text: Str, night: Job) -> Text {
+  var pass_lines = Map<Text, Str>()
+  for line in text.split('\n') {
+    if pass_name(line) is some(name) { pass_lines[name] = line.trim_suffix("\r") }
+  }
+
+  var lines = List<Text>(), placed = 0
+  for line in text.split('\n') {
+    if pass_name(line) is none {
+      lines.push(line)
+      continue
+    }
+
+    pass = night.passes[placed]
+    moved = with_corners(pass_lines[pass.name], night.network.names_along(pass.hops).join(" "))
+    lines.push(if line.ends_with("\r") { "{moved}\r" } else { moved })
+    placed += 1
+  }
+
+  rewritten = lines.join("\n")
+  reads_back = (parse(rewritten) == night) catch _ { false }
+  if not reads_back { panic("the rewritten file doesn't hold the same job") }
+  rewritten
 }

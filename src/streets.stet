@@ -34,6 +34,12 @@ pub fn Network.find_corner(self, name: Str) -> CornerId? {
   @corners.find_where(corner => corner.name == name)
 }
 
+pub fn Network.names_along(self, hops: [Hop]) -> List<Text> {
+  var names: List<Text> = [@corners[hops[0].from].name]
+  for hop in hops { names.push(@corners[hop.to].name) }
+  names
+}
+
 // Finds the block between two corners, whether or not it may be driven that way.
 pub fn Network.hop_between(self, from: CornerId, to: CornerId) -> Hop? {
   for block in @blocks {

@@ -21,8 +21,7 @@ pub fn heading(network: Network, hops: [Hop]) -> Str {
 
 // Such as "east E-F-G".
 pub fn course(network: Network, hops: [Hop]) -> Text {
-  rest = hops.map(hop => "-{network.corners[hop.to].name}").join("")
-  "{heading(network, hops)} {network.corners[hops[0].from].name}{rest}"
+  "{heading(network, hops)} {network.names_along(hops).join("-")}"
 }
 
 fn block(network: Network, from: CornerId, to: CornerId) -> Text {
