@@ -1,7 +1,11 @@
 // The state of the interface, and what the foreman can do to it. There are no ports here.
 import ./clock { Seconds }
+import ./job { Pass }
 import ./order { Edit, Order }
 import ./words
+
+// Work for the caller of the view, which has the files.
+pub type Request = save_order | write_sheet
 
 pub type Notice = info(Text) | warning(Text)
 
@@ -11,14 +15,26 @@ pub fn Page.next(self) -> Page { Page.all[(Int(self) + 1) % Page.all.size] }
 
 pub data App {
   order: Order,
+  saved_text: Text,  // What the job file holds.
+  saved_passes: List<Pass>,
   selected: Size = 0,  // A pass, or the row below the last, which is the drive home.
   selected_street: Size = 0,
   page: Page = :order,
   edits: List<Edit> = [],
   notice: Notice? = none,
+  is_confirming_quit: Bool = false,
 }
 
-pub fn App.new(take running_order: Order) -> App { App { order: running_order } }
+pub fn App.new(take running_order: Order, take saved_text: Text) -> App {
+  App { saved_text, saved_passes: running_order.job.passes, order: running_order }
+}
+
+pub fn App.is_saved(self) -> Bool { @order.job.passes == @saved_passes }
+
+pub fn App.mark_saved(edit self, take text: Text) {
+  @saved_text = text
+  @saved_passes = @order.job.passes
+}
 
 pub fn App.pass_count(self) -> Size { @order.job.passes.size }
 

@@ -8,6 +8,8 @@ import system
 import terminal
 import extra/term_ui as ui
 import ./app { App }
+import ./files
+import ./job { Job }
 import ./job_file
 import ./order { Order }
 import ./sheet
@@ -16,8 +18,9 @@ import ./words
 
 // Orders a night's road striping, and routes the truck around its own wet paint.
 data Options {
-  job: cli.File,  // the streets, the truck and the passes
-  print: Bool,    // print the crew's sheet, and don't open the screen
+  job: cli.File,     // the streets, the truck and the passes
+  sheet: cli.File?,  // where w writes the crew's sheet, in place of crew-sheet.txt
+  print: Bool,       // print the crew's sheet, and don't open the screen
 }
 
 Options is cli.Cli { job as "JOB" }
@@ -39,10 +42,10 @@ fn load(text: Str) -> Order {
 }
 
 // Takes over the terminal, runs the view until it ends, and then puts the terminal back.
-fn run_on_screen(edit state: App) -> ui.Ending {
+fn run_on_screen(edit state: App, paths: files.Paths) -> ui.Ending {
   (ending, received) = terminal.full_screen(time_to_stop, screen => with ScreenIo = screen.io() {
     ui.run(edit state, (edit draft, edit provider) => with ui.View = edit provider {
-      view.show(edit draft)
+      view.show(edit draft, (edit asker, request) => files.perform(paths, edit asker, request))
     })
   }) catch e {
     fail Failure { message: "can't use the terminal: {e}" }
@@ -53,9 +56,17 @@ fn run_on_screen(edit state: App) -> ui.Ending {
   ending
 }
 
+// Ctrl-C asks no question, and a save may be refused, so this may be the only copy of the order.
+fn print_unsaved(night: Job) {
+  Console.print("This order wasn't saved:")
+  for at, pass in night.passes {
+    Console.print("{at + 1}. {pass.name}, {words.course(night.network, pass.hops)}")
+  }
+}
+
 fn run(options: Options) -> u8 {
   text = io.read_text(options.job.path()) catch e { fail Failure { message: "{e}" } }
-  var state = App(load(text))
+  var state = App(load(text), text)
   if options.print {
     io.write_stdout(sheet.text(state.order.job, state.order.plan)) catch e {
       fail Failure { message: "can't print the sheet: {e}" }
@@ -64,7 +75,15 @@ fn run(options: Options) -> u8 {
     return 0
   }
 
-  match run_on_screen(edit state) {
+  paths = files.Paths {
+    job: options.job.path(),
+    sheet: options.sheet?.path() else "crew-sheet.txt",
+  }
+
+  ending = run_on_screen(edit state, paths)
+  if not state.is_saved() { print_unsaved(state.order.job) }
+
+  match ending {
     :quit => 0
     :interrupted => 130  // as a shell reports Ctrl-C
   }

@@ -1,7 +1,7 @@
 // What the screen shows, and what each key does.
 import extra/term_ui as ui
 import extra/tui { Run, Style }
-import ./app { App }
+import ./app { App, Request }
 import ./clock
 import ./cones_page
 import ./order_page
@@ -10,7 +10,7 @@ import ./styles
 import ./words
 
 // This runs again after every key, so it changes the state only inside a handler.
-pub fn show(edit state: App) {
+pub fn show(edit state: App, perform: fn(edit App, Request)) {
   // A notice lasts until the next key.
   ui.intercept_keys(_ => {
     state.notice = none
@@ -27,14 +27,38 @@ pub fn show(edit state: App) {
   footer(state)
 
   if ui.is_pressed(:tab) { state.page = state.page.next() }
-  if ui.is_pressed(:char('q')) { ui.quit() }
+  if ui.is_pressed(:char('s')) { perform(edit state, :save_order) }
+  if ui.is_pressed(:char('w')) { perform(edit state, :write_sheet) }
+  if ui.is_pressed(:char('q')) {
+    if state.is_saved() { ui.quit() } else { state.is_confirming_quit = true }
+  }
+
+  if state.is_confirming_quit { quit_dialog(edit state, perform) }
+}
+
+fn quit_dialog(edit state: App, perform: fn(edit App, Request)) {
+  ui.dialog("quit", "The order has changed", () => {
+    if ui.is_pressed(:char('s'), help: "save and quit") {
+      state.is_confirming_quit = false
+      perform(edit state, :save_order)
+      if state.is_saved() { ui.quit() }
+    }
+
+    if ui.is_pressed(:char('d'), help: "discard") { ui.quit() }
+    if ui.is_pressed(:escape, help: "go back") { state.is_confirming_quit = false }
+    ui.key_help()
+  })
 }
 
 fn header(state: App) {
   (night, planned) = (state.order.job, state.order.plan)
   back = clock.to_the_minute(planned.end, night.start)
   ui.row(gap: 2, () => {
-    ui.label(night.title, style: styles.strong, width: :fill)
+    ui.label(
+      "{if state.is_saved() { "" } else { "*" }}{night.title}",
+      style: styles.strong,
+      width: :fill,
+    )
     ui.label("Back {back}", style: styles.strong)
     if state.order.reopenings.last() is some(last) {
       ui.label(
@@ -55,12 +79,13 @@ fn sheet_page(state: App) {
 }
 
 fn key_hints(page: app.Page) -> List<(Str, Str)> {
-  var hints: List<(Str, Str)> = [("↑↓", if page is :order { "select" } else { "scroll" })]
-  if page is :order {
-    hints.extend([("J K", "move"), ("r", "reverse"), ("u", "undo")])
+  var hints: List<(Str, Str)> = if page is :order {
+    [("↑↓", "select"), ("J K", "move"), ("r", "reverse"), ("u", "undo")]
+  } else {
+    [("↑↓", "scroll")]
   }
 
-  hints.extend([("Tab", page.next().name), ("q", "quit")])
+  hints.extend([("Tab", page.next().name), ("s", "save"), ("w", "write"), ("q", "quit")])
   hints
 }
 

@@ -6,10 +6,14 @@ import ./samples
 const down = "\x1b[B"
 const end = "\x1b[F"
 
-fn old_town() -> App { App(Order(job_file.parse(samples.old_town))) }
+fn old_town() -> App {
+  App(Order(job_file.parse(samples.old_town)), samples.old_town)
+}
 
 fn render(edit session: ui.Session, edit state: App) -> tui.Frame {
-  session.render((edit provider) => with ui.View = edit provider { show(edit state) })
+  session.render((edit provider) => with ui.View = edit provider {
+    show(edit state, (edit _asker, _) => {})
+  })
 }
 
 fn after(keys: Str) -> (App, tui.Frame) {
@@ -71,4 +75,36 @@ test "Tab goes to the cones, to the sheet and back" {
 
 test "the order can't be edited while it's out of sight" {
   expect after("\tJr\tJr").0.order == old_town().order
+}
+
+test "q asks first if the order has changed" {
+  expect screen_after("J").starts_with("*Old Town")
+  expect screen_after("Jq").contains("The order has changed")
+  expect not screen_after("Jq\x1b").contains("The order has changed")
+  expect not screen_after("JKq").contains("The order has changed")
+}
+
+test "no keys lose a pass on any screen, and u undoes them all" (
+  keys: List<u8>,
+  columns: u8,
+  rows: u8,
+) {
+  var state = old_town(), session = ui.Session.new((columns, rows % 60))
+  choices = ["j", "k", "J", "K", "r", "u", "\t", down, end]
+  for key in keys { session.send_keys(choices[key % choices.size]) }
+  _ = render(edit session, edit state)
+
+  original = old_town().order
+  passes = state.order.job.passes
+  expect passes.size == 9
+    and original.job.passes.all(pass => passes.has(pass) or passes.has(pass.reversed()))
+
+  for _ in keys { state.undo() }
+  expect state.order == original
+}
+
+test "a job with no passes can be looked at" {
+  var state = App(Order(samples.six_corners_job([])), ""), session = ui.Session.new((80, 24))
+  session.send_keys("jkJKru\t")
+  expect render(edit session, edit state).text().contains("No street needs cones.")
 }

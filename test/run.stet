@@ -35,9 +35,15 @@ fn main() {
   wait_for(terminal, edit screen, "Main center")
   terminal.add("r".bytes)
   wait_for(terminal, edit screen, "Reversed")
-  terminal.add("q".bytes)
+  terminal.add("w".bytes)
+  wait_for(terminal, edit screen, "Wrote the crew's sheet")
+  terminal.add("qs".bytes)
 
   // Read to the end, since it can't end while the terminal's buffer is full.
   while tasks.limit_waits(10s, () => terminal.next()) is not none {}
   if not exec.wait_for_end(child) is :exited(0) { panic("it didn't end cleanly") }
+  if not io.read_text("night.job").contains("yellow, H G F E") { panic("the order wasn't saved") }
+  if not io.read_text("crew-sheet.txt").contains("yellow, west H-G-F-E") {
+    panic("the sheet is wrong")
+  }
 }

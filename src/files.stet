@@ -1,0 +1,48 @@
+// Saves the order and the crew's sheet. A failure is shown, and the foreman can carry on.
+import io
+import ./app { App, Request }
+import ./job_file
+import ./sheet
+
+pub data Paths { job: Path, sheet: Path }
+
+type Refusal = job_changed | sheet_is_job
+
+Refusal is Shown {
+  fn text(self) -> LogLine {
+    match self {
+      :job_changed => "the job file has changed since it was opened"
+      :sheet_is_job => "it would replace the job file"
+    }
+  }
+}
+
+fn save_order(path: Path, edit state: App) {
+  text = job_file.with_order(state.saved_text, state.order.job)
+  io.update(path, found => {
+    // The file can hold the new text already, if the last try failed only at its very end.
+    contents = found else fail Refusal.job_changed
+    if contents != state.saved_text and contents != text { fail Refusal.job_changed }
+    copy text.bytes
+  })
+
+  state.mark_saved(text)
+}
+
+fn write_sheet(paths: Paths, state: App) {
+  if io.is_same_file(paths.job, paths.sheet) { fail Refusal.sheet_is_job }
+  io.save(paths.sheet, sheet.text(state.order.job, state.order.plan))
+}
+
+pub fn perform(paths: Paths, edit state: App, request: Request) {
+  match request {
+    :save_order => {
+      state.notice = :info("Saved the order in {paths.job.display()}.")
+      save_order(paths.job, edit state) catch e { state.notice = :warning("Not saved: {e}.") }
+    }
+    :write_sheet => {
+      state.notice = :info("Wrote the crew's sheet to {paths.sheet.display()}.")
+      write_sheet(paths, state) catch e { state.notice = :warning("Sheet not written: {e}.") }
+    }
+  }
+}
