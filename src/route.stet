@@ -20,6 +20,8 @@ fn arrival_by(hop: Hop, paint: WetPaint, speed: Mph, ready_at: Time) -> Time {
 // This is Dijkstra's algorithm on arrival times. It's exact because the truck can wait and paint
 // only gets drier, so reaching a corner sooner never hurts.
 fn search(network: Network, paint: WetPaint, trip: Trip) -> Map<CornerId, Hop> {
+  claim every corner, hop in result { hop.to == corner and network.is_legal(hop) }
+
   exits = network.exits()
   var arrivals = Map<CornerId, Time>(), last_hops = Map<CornerId, Hop>()
   var queue = Heap<(Time, CornerId)>()
@@ -41,9 +43,13 @@ fn search(network: Network, paint: WetPaint, trip: Trip) -> Map<CornerId, Hop> {
 }
 
 fn soonest(network: Network, paint: WetPaint, trip: Trip) -> List<Hop>? {
+  claim if result is some(way) { network.is_walk(way, trip.from, trip.to) }
+
   last_hops = search(network, paint, trip)
   var hops = List<Hop>(), corner = trip.to
   while corner != trip.from {
+    invariant network.is_walk(hops, corner, trip.to)
+
     hop = try last_hops.get(corner)
     hops.insert(0, hop)
     corner = hop.from
@@ -60,6 +66,8 @@ fn Trip.arrival(self, hops: [Hop], paint: WetPaint) -> Time {
 
 // Returns the way that arrives soonest, counting waits, or none if no street leads there.
 pub fn find(network: Network, paint: WetPaint, trip: Trip) -> Route? {
+  claim if result is some(way) { network.is_walk(way.hops, trip.from, trip.to) }
+
   direct = try soonest(network, WetPaint(), trip)
   avoided = paint.worst_conflict(wet.nonstop(direct, trip.speed, trip.start))
   if avoided is not none

@@ -50,7 +50,28 @@ pub fn Network.hop_between(self, from: CornerId, to: CornerId) -> Hop? {
   none
 }
 
+// A block joins the hop's corners, and if it's one-way, the hop follows it.
+pub spec fn Network.is_legal(self, hop: Hop) -> Bool {
+  any block in @blocks {
+    (block.forward.from == hop.from and block.forward.to == hop.to)
+      or (block.forward.from == hop.to and block.forward.to == hop.from and not block.is_one_way)
+  }
+}
+
+// Each hop is legal, and begins where the one before it ends.
+pub spec fn Network.is_walk(self, hops: [Hop], from: CornerId, to: CornerId) -> Bool {
+  (every hop in hops { @is_legal(hop) })
+    and (every at in 1..hops.size { hops[at - 1].to == hops[at].from })
+    and (if hops.size == 0 {
+      from == to
+    } else {
+      hops[0].from == from and hops[hops.size - 1].to == to
+    })
+}
+
 pub fn Network.allows(self, hop: Hop) -> Bool {
+  claim if result { @is_legal(hop) }
+
   @blocks.any(block => {
     hop == block.forward or (not block.is_one_way and hop == block.forward.reversed())
   })
@@ -58,6 +79,10 @@ pub fn Network.allows(self, hop: Hop) -> Bool {
 
 // For each corner, the hops that may be driven from it.
 pub fn Network.exits(self) -> List<List<Hop>> {
+  claim every corner, hops in result {
+    every hop in hops { hop.from == corner and @is_legal(hop) }
+  }
+
   var exits = List.filled(@corners.size, List<Hop>())
   for block in @blocks {
     exits[block.forward.from].push(block.forward)
