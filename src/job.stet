@@ -1,5 +1,6 @@
 // A night's work: the streets, the truck, and the passes in the foreman's order.
 import ./clock { Seconds, Time }
+import ./rules
 import ./streets { CornerId, Hop, Network }
 
 pub const feet_per_mile = 5280
@@ -45,8 +46,18 @@ pub fn Pass.first_corner(self) -> CornerId { @hops[0].from }
 pub fn Pass.last_corner(self) -> CornerId { @hops[@hops.size - 1].to }
 pub fn Pass.feet(self) -> Int { @hops.sum(hop => Int(hop.feet)) }
 
+// The hundredths of a gallon that the whole pass takes.
+pub spec fn Pass.need(self) -> Int {
+  (@hops.sum(hop => Int(hop.feet)) * @rate.units).ceil_div(5280)
+}
+
 // Rounded up, so that a tank never holds less than the plan says.
 pub fn Pass.paint(self) -> Gallons {
+  claim result.units == @need()
+
+  // It never runs out before the last foot.
+  claim result.units * 5280 >= @hops.sum(hop => Int(hop.feet)) * @rate.units
+
   Gallons.units((@feet() * @rate.units).ceil_div(feet_per_mile))
 }
 
@@ -55,6 +66,13 @@ pub fn Pass.reversed(self) -> Pass {
 }
 
 pub fn Job.fault_in(self, pass: Pass) -> Fault? {
+  claim if result is none {
+    @network.is_walk(pass.hops, pass.first_corner(), pass.last_corner())
+      and rules.keeps_off_itself(pass.hops)
+      and @truck.tanks.get(pass.color) is some(full)
+      and pass.need() <= full.units
+  }
+
   for at, hop in pass.hops {
     if at > 0 and pass.hops[at - 1].to != hop.from { return :has_gap }
     if not @network.allows(hop) { return :wrong_way(hop) }

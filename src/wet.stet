@@ -1,6 +1,7 @@
 // Where there's paint, when it's dry, and how long it holds the truck up.
 import ./clock { Seconds, Time }
 import ./job { Delay, Mph, feet_per_mile }
+import ./rules
 import ./streets { Hop, Spot }
 
 // The truck is on the hop's block from `start`, and reaches its far corner at `end`.
@@ -16,6 +17,8 @@ pub type WetPaint { lines: Map<Spot, Line> = Map() }
 
 // Rounds the time up to a whole second.
 pub fn Leg.new(hop: Hop, speed: Mph, start: Time) -> Leg {
+  claim result.hop == hop and result.start == start and result.end >= start
+
   Leg { hop, start, end: start + (hop.feet * 3600 * 100).ceil_div(speed.units * feet_per_mile) }
 }
 
@@ -25,8 +28,14 @@ pub fn Leg.later_by(self, delay: Seconds) -> Leg {
 
 // Times the hops with no stop between them.
 pub fn nonstop(hops: [Hop], speed: Mph, start: Time) -> List<Leg> {
+  claim result.size == hops.size and every at, leg in result { leg.hop == hops[at] }
+  claim if result.last() is some(last) { rules.is_nonstop(result, start, last.end) }
+
   var legs = List<Leg>(), now = start
-  for hop in hops {
+  for done, hop in hops {
+    invariant legs.size == done and every at, timed in legs { timed.hop == hops[at] }
+    invariant if done == 0 { now == start } else { rules.is_nonstop(legs, start, now) }
+
     leg = Leg(hop, speed, now)
     legs.push(leg)
     now = leg.end
@@ -37,6 +46,10 @@ pub fn nonstop(hops: [Hop], speed: Mph, start: Time) -> List<Leg> {
 
 pub fn Conflict.delay(self) -> Seconds { @line.dry_at - @reached_at }
 
+pub spec fn delay_for(conflict: Conflict?) -> Int {
+  if conflict is some(found) { found.line.dry_at - found.reached_at } else { 0 }
+}
+
 fn worse(first: Conflict?, second: Conflict?) -> Conflict? {
   one = first else return second
   other = second else return first
@@ -45,7 +58,31 @@ fn worse(first: Conflict?, second: Conflict?) -> Conflict? {
 
 pub fn WetPaint.new() -> WetPaint { WetPaint {} }
 
+pub spec fn WetPaint.is_wet_until(self, spot: Spot, time: Int) -> Bool {
+  @lines.get(spot) is some(line) and line.dry_at >= time
+}
+
+// All the paint from these legs is on record.
+pub spec fn WetPaint.knows(self, legs: [Leg], drying_time: Int) -> Bool {
+  every at, leg in legs {
+    @is_wet_until(leg.hop.block(), leg.end + drying_time)
+      and (if at < legs.size - 1 { @is_wet_until(:corner(leg.hop.to), leg.end + drying_time) })
+  }
+}
+
+// If the leg is put off by `delay`, it meets nothing that's on record as wet.
+pub spec fn WetPaint.is_clear(self, leg: Leg, delay: Int) -> Bool {
+  not @is_wet_until(leg.hop.block(), leg.start + delay + 1)
+    and not @is_wet_until(:corner(leg.hop.to), leg.end + delay + 1)
+}
+
+pub spec fn WetPaint.has_all_of(self, other: WetPaint) -> Bool {
+  every spot, line in other.lines { @is_wet_until(spot, line.dry_at) }
+}
+
 fn WetPaint.mark(edit self, spot: Spot, line: Line) {
+  claim @is_wet_until(spot, line.dry_at) and @has_all_of(old self)
+
   if @lines.get(spot) is some(earlier) and earlier.dry_at > line.dry_at { return }
   @lines[spot] = line
 }
@@ -53,7 +90,17 @@ fn WetPaint.mark(edit self, spot: Spot, line: Line) {
 // A block starts to dry when the truck leaves it. The line runs through each corner between two
 // legs, and stops short of the corners at its ends.
 pub fn WetPaint.add(edit self, pass: Size, legs: [Leg], drying_time: Delay) {
+  claim @knows(legs, drying_time) and @has_all_of(old self)
+
   for at, leg in legs {
+    invariant @has_all_of(old self)
+    invariant every done in 0..at {
+      @is_wet_until(legs[done].hop.block(), legs[done].end + drying_time)
+        and (if done < legs.size - 1 {
+          @is_wet_until(:corner(legs[done].hop.to), legs[done].end + drying_time)
+        })
+    }
+
     line = Line { pass, dry_at: leg.end + drying_time }
     @mark(leg.hop.block(), line)
     if at < legs.size - 1 { @mark(:corner(leg.hop.to), line) }
@@ -67,12 +114,22 @@ pub fn WetPaint.conflict_at(self, spot: Spot, time: Time) -> Conflict? {
 
 // Of the lines in a leg's way, the one that holds it up longest.
 pub fn WetPaint.conflict_on(self, leg: Leg) -> Conflict? {
+  claim delay_for(result) >= 0 and @is_clear(leg, delay_for(result))
+
   worse(@conflict_at(leg.hop.block(), leg.start), @conflict_at(:corner(leg.hop.to), leg.end))
 }
 
 // Starting later by this conflict's delay clears all the legs.
 pub fn WetPaint.worst_conflict(self, legs: [Leg]) -> Conflict? {
+  claim delay_for(result) >= 0 and every leg in legs { @is_clear(leg, delay_for(result)) }
+
   var worst: Conflict? = none
-  for leg in legs { worst = worse(worst, @conflict_on(leg)) }
+  for at, leg in legs {
+    invariant delay_for(worst) >= 0
+      and every done in legs[..at] { @is_clear(done, delay_for(worst)) }
+
+    worst = worse(worst, @conflict_on(leg))
+  }
+
   worst
 }
