@@ -1,12 +1,57 @@
 // When each street can reopen.
-import ./plan { Step }
+import ./clock { Time }
+import ./plan { Step, Stripe }
 import ./streets { CornerId, Network, StreetId }
 import ./wet { Line }
 
 // `line` is the last to dry. If that only crosses the street, `crossing` is where.
 pub data Reopening { street: StreetId, line: Line, crossing: CornerId? }
 
+pub spec fn is_on(network: Network, street: Int, corner: CornerId) -> Bool {
+  any block in network.blocks {
+    block.forward.street == street and (block.forward.from == corner or block.forward.to == corner)
+  }
+}
+
+pub spec fn is_leg_dry_by(
+  network: Network,
+  stripe: Stripe,
+  at: Int,
+  street: Int,
+  time: Time?,
+) -> Bool {
+  leg = stripe.legs.get(at) else return true
+  touches =
+    leg.hop.street == street or (at < stripe.legs.size - 1 and is_on(network, street, leg.hop.to))
+  not touches or (time is some(limit) and leg.end + stripe.pass.drying_time <= limit)
+}
+
+// All the night's paint along or across the street is dry by `time`. If that's none, there isn't
+// any.
+pub spec fn is_dry_by(network: Network, steps: [Step], street: Int, time: Time?) -> Bool {
+  every step in steps {
+    if step.action is :paint(stripe) {
+      every at in 0..stripe.legs.size { is_leg_dry_by(network, stripe, at, street, time) }
+    }
+  }
+}
+
+// No street is listed too early, and only one that no paint touches is left out.
+pub spec fn is_safe(network: Network, steps: [Step], reopenings: [Reopening]) -> Bool {
+  (every found in reopenings { is_dry_by(network, steps, found.street, found.line.dry_at) })
+    and every street in 0..network.streets.size {
+      is_dry_by(network, steps, street, none)
+        or any listed in reopenings { listed.street == street }
+    }
+}
+
 fn corners_on(network: Network, street: StreetId) -> Set<CornerId> {
+  claim every block in network.blocks {
+    if block.forward.street == street {
+      result.has(block.forward.from) and result.has(block.forward.to)
+    }
+  }
+
   var corners = Set<CornerId>()
   for block in network.blocks {
     if block.forward.street == street {
@@ -20,11 +65,21 @@ fn corners_on(network: Network, street: StreetId) -> Set<CornerId> {
 
 // Returns none if no paint touches the street, so that it needs no cones.
 pub fn reopening(network: Network, steps: [Step], street: StreetId) -> Reopening? {
+  claim is_dry_by(network, steps, street, result?.line.dry_at)
+  claim if result is some(answer) { answer.street == street }
+
   corners = corners_on(network, street)
   var last: Reopening? = none
-  for step in steps {
+  for done, step in steps {
+    invariant is_dry_by(network, steps[..done], street, last?.line.dry_at)
+
     :paint(stripe) = step.action else continue
     for at, leg in stripe.legs {
+      invariant is_dry_by(network, steps[..done], street, last?.line.dry_at)
+      invariant every earlier in 0..at {
+        is_leg_dry_by(network, stripe, earlier, street, last?.line.dry_at)
+      }
+
       is_along = leg.hop.street == street
       is_across = at < stripe.legs.size - 1 and corners.has(leg.hop.to)
       if not (is_along or is_across) { continue }
@@ -40,6 +95,8 @@ pub fn reopening(network: Network, steps: [Step], street: StreetId) -> Reopening
 
 // Every street that paint touches, soonest first.
 pub fn schedule(network: Network, steps: [Step]) -> List<Reopening> {
+  claim is_safe(network, steps, result)
+
   var reopenings = List<Reopening>()
   for street in 0..network.streets.size {
     if reopening(network, steps, street) is some(found) { reopenings.push(found) }
