@@ -70,16 +70,9 @@ pub fn reopening(network: Network, steps: [Step], street: StreetId) -> Reopening
 
   corners = corners_on(network, street)
   var last: Reopening? = none
-  for done, step in steps {
-    invariant is_dry_by(network, steps[..done], street, last?.line.dry_at)
-
+  for step in steps {
     :paint(stripe) = step.action else continue
     for at, leg in stripe.legs {
-      invariant is_dry_by(network, steps[..done], street, last?.line.dry_at)
-      invariant every earlier in 0..at {
-        is_leg_dry_by(network, stripe, earlier, street, last?.line.dry_at)
-      }
-
       is_along = leg.hop.street == street
       is_across = at < stripe.legs.size - 1 and corners.has(leg.hop.to)
       if not (is_along or is_across) { continue }

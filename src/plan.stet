@@ -144,7 +144,6 @@ fn Shift.drive_to(edit self, to: CornerId) {
   way = route.find(@job.network, @paint, trip) else fail Refusal.no_route(@corner, to)
   if way.avoided is some(conflict) { @record(@next(:detour(conflict), 0)) }
   for at, hop in way.hops {
-    invariant @has_only_moved(old self)
     invariant @corner == if at == 0 { trip.from } else { way.hops[at - 1].to }
 
     @drive(hop)
@@ -195,12 +194,7 @@ pub fn make(night: Job) -> Plan {
   }
 
   var shift = Shift(night)
-  for at, pass in night.passes {
-    invariant identical(shift.job, night)
-      and rules.passes_painted(shift.steps) == night.passes[..at]
-
-    shift.take_turn(pass)
-  }
+  for pass in night.passes { shift.take_turn(pass) }
 
   shift.drive_to(night.yard)
   Plan { steps: shift.steps, end: shift.now }

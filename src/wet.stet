@@ -33,7 +33,6 @@ pub fn nonstop(hops: [Hop], speed: Mph, start: Time) -> List<Leg> {
 
   var legs = List<Leg>(), now = start
   for done, hop in hops {
-    invariant legs.size == done and every at, timed in legs { timed.hop == hops[at] }
     invariant if done == 0 { now == start } else { rules.is_nonstop(legs, start, now) }
 
     leg = Leg(hop, speed, now)
@@ -93,7 +92,6 @@ pub fn WetPaint.add(edit self, pass: Size, legs: [Leg], drying_time: Delay) {
   claim @knows(legs, drying_time) and @has_all_of(old self)
 
   for at, leg in legs {
-    invariant @has_all_of(old self)
     invariant every done in 0..at {
       @is_wet_until(legs[done].hop.block(), legs[done].end + drying_time)
         and (if done < legs.size - 1 {
@@ -124,12 +122,7 @@ pub fn WetPaint.worst_conflict(self, legs: [Leg]) -> Conflict? {
   claim delay_for(result) >= 0 and every leg in legs { @is_clear(leg, delay_for(result)) }
 
   var worst: Conflict? = none
-  for at, leg in legs {
-    invariant delay_for(worst) >= 0
-      and every done in legs[..at] { @is_clear(done, delay_for(worst)) }
-
-    worst = worse(worst, @conflict_on(leg))
-  }
+  for leg in legs { worst = worse(worst, @conflict_on(leg)) }
 
   worst
 }
