@@ -173,12 +173,26 @@ fn Draft.add_line(edit self, line: Str) {
   }
 }
 
+// If a street left out one of its corners, the truck would drive through wet lines there.
+fn check_for_skipped_corners(network: Network) {
+  for block in network.blocks {
+    (from, to) = (network.corners[block.forward.from], network.corners[block.forward.to])
+    if network.corners.first_where(corner => corner.is_between(from, to)) is some(skipped) {
+      street = network.streets[block.forward.street]
+      fail mistake(
+        "{street} has to list {skipped.name}, which is between {from.name} and {to.name}"
+      )
+    }
+  }
+}
+
 pub fn parse(text: Str) -> Job {
   var draft = Draft {}
   for at, line in text.lines() {
     draft.add_line(line.replace("\t", " ")) catch e { fail Mistake { ..e, line_number: at + 1 } }
   }
 
+  check_for_skipped_corners(draft.network)
   Job {
     title: draft.title else "Striping",
     start: draft.start else fail missing("start 22:00"),

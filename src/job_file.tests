@@ -59,6 +59,15 @@ test "a mistake is reported with its line" {
   expect parse("{six_corners}\n{line}") fails Mistake { message, line_number: 21 }
 }
 
+test "a street can't skip a corner that it runs through, but may bridge a block" {
+  expect parse("{six_corners}\nstreet Lane: A - C") fails Mistake {
+    message: "Lane has to list B, which is between A and C",
+    line_number: none,
+  }
+
+  expect parse("{six_corners}\nstreet Bridge: A - F").network.blocks.size == 8
+}
+
 test "two passes can't share a name" {
   pass = "a: white, A B, dry 1 min, 1 gal/mi"
   expect samples.six_corners_job([pass, pass]) fails Mistake {

@@ -26,6 +26,13 @@ pub fn Corner.feet_to(self, other: Corner) -> Size {
   if root * root == square { root } else { root + 1 }
 }
 
+// Whether it's on the straight line between the two, and isn't one of them.
+pub fn Corner.is_between(self, one: Corner, other: Corner) -> Bool {
+  back = (one.east - @east, one.north - @north)
+  ahead = (other.east - @east, other.north - @north)
+  back.0 * ahead.1 == back.1 * ahead.0 and back.0 * ahead.0 + back.1 * ahead.1 < 0
+}
+
 pub fn Hop.reversed(self) -> Hop { Hop { ..self, from: @to, to: @from } }
 
 pub fn Hop.block(self) -> Spot { :block(min(@from, @to), max(@from, @to)) }
