@@ -20,6 +20,7 @@ pub data App {
   selected: Size = 0,  // A pass, or the row below the last, which is the drive home.
   selected_street: Size = 0,
   page: Page = :order,
+  is_map_large: Bool = false,
   edits: List<Edit> = [],
   notice: Notice? = none,
   is_confirming_quit: Bool = false,

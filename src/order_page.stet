@@ -40,6 +40,11 @@ fn Column.width_in(self, screen_width: Size) -> ui.Length {
 
 pub fn show(edit state: App) {
   ui.with_size((width, height) => {
+    if state.is_map_large {
+      pass_list(edit state, width, 4)
+      return map_panel(state.order, state.selected)
+    }
+
     pass_list(edit state, width, min(state.pass_count() + 2, height * 47 / 100))
     steps_panel(state.order, state.selected)
     ui.row(height: :fixed(height / 3), children: () => {
@@ -53,11 +58,13 @@ pub fn show(edit state: App) {
   if ui.is_pressed(:char('K')) { state.move_earlier() }
   if ui.is_pressed(:char('J')) { state.move_later() }
   if ui.is_pressed(:char('r')) { state.reverse_selected() }
+  if ui.is_pressed(:char('m')) { state.is_map_large = not state.is_map_large }
   if ui.is_pressed(:char('u')) { state.undo() }
 }
 
 fn pass_list(edit state: App, width: Size, height: Size) {
-  columns = Column.all.map(column => {
+  shown = Column.all.filter(column => width >= 80 or column is not :drying | :stops)
+  columns = shown.map(column => {
     ui.TableColumn { title: column.title, width: column.width_in(width), align: column.align }
   })
 
@@ -69,7 +76,7 @@ fn pass_list(edit state: App, width: Size, height: Size) {
     selected,
     height: :fixed(height),
     cell: (row, at) => {
-      column = Column.all[at]
+      column = shown[at]
       (text, style) = cell(state.order, row, column)
       ui.label(text, style: if row == selected { Style {} } else { style }, align: column.align)
     },

@@ -105,6 +105,19 @@ fn draw_wet_block(edit frame: Frame, places: [Cell], hop: Hop, is_taken: Bool) {
   }
 }
 
+// A name that would run into another corner is left out.
+fn draw_corners(edit frame: Frame, network: Network, places: [Cell], is_wet: fn(Size) -> Bool) {
+  var occupants = Map<Cell, Int>()
+  for place in places { occupants.increment(place) }
+  for corner, (column, row) in places {
+    style = if is_wet(corner) { Style { ..styles.warning, underline: true } } else { Style {} }
+    name = network.corners[corner].name
+    has_room = occupants[(column, row)] == 1
+      and every offset in 1..=tui.display_width(name) { not occupants.has((column + offset, row)) }
+    frame.put(column, row, if has_room { name } else { "+" }, style)
+  }
+}
+
 // When the truck sets out on this turn, and from where.
 pub fn setting_out(running_order: Order, turn: Size) -> (Time, streets.CornerId) {
   // Only the drive home can have no steps, when the last pass ends at the yard.
@@ -142,11 +155,11 @@ pub fn draw(edit frame: Frame, running_order: Order, turn: Size) {
     }
   }
 
-  for corner, (column, row) in places {
-    is_wet = paint.conflict_at(:corner(corner), now) is not none
-    style = if is_wet { Style { ..styles.warning, underline: true } } else { Style {} }
-    frame.put(column, row, network.corners[corner].name, style)
-  }
-
+  draw_corners(
+    edit frame,
+    network,
+    places,
+    corner => paint.conflict_at(:corner(corner), now) is not none,
+  )
   frame.put(places[truck].0 - 1, places[truck].1, "@", Style { ..styles.driving, bold: true })
 }

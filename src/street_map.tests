@@ -21,6 +21,10 @@ test "the map shows the wet line, the way around it and the next pass" {
   ]
 }
 
+test "names that don't fit are left out" {
+  expect drawn(Order(job_file.parse(samples.old_town)), 0, (19, 5)).lines()[4].starts_with("@+═▷═I")
+}
+
 test "any turn can be drawn at any size" (columns: u8, rows: u8, turn: u8) {
   _ = drawn(Order(job_file.parse(samples.old_town)), turn % 10, (columns, rows))
 }

@@ -17,7 +17,7 @@ pub fn show(edit state: App, perform: fn(edit App, Request)) {
     false
   })
 
-  header(state)
+  ui.with_size(height: :fixed(1), children: (width, _) => header(state, width))
   match state.page {
     :order => order_page.show(edit state)
     :cones => cones_page.show(state.order, edit state.selected_street)
@@ -50,7 +50,7 @@ fn quit_dialog(edit state: App, perform: fn(edit App, Request)) {
   })
 }
 
-fn header(state: App) {
+fn header(state: App, width: Size) {
   (night, planned) = (state.order.job, state.order.plan)
   back = clock.to_the_minute(planned.end, night.start)
   ui.row(gap: 2, () => {
@@ -67,7 +67,7 @@ fn header(state: App) {
       )
     }
 
-    ui.label(words.totals(planned))
+    if width >= 80 { ui.label(words.totals(planned)) }
   })
 }
 
@@ -80,7 +80,7 @@ fn sheet_page(state: App) {
 
 fn key_hints(page: app.Page) -> List<(Str, Str)> {
   var hints: List<(Str, Str)> = if page is :order {
-    [("↑↓", "select"), ("J K", "move"), ("r", "reverse"), ("u", "undo")]
+    [("J K", "move"), ("r", "reverse"), ("u", "undo"), ("m", "map")]
   } else {
     [("↑↓", "scroll")]
   }

@@ -108,3 +108,14 @@ test "a job with no passes can be looked at" {
   session.send_keys("jkJKru\t")
   expect render(edit session, edit state).text().contains("No street needs cones.")
 }
+
+test "m gives the map the room of the other panels, and the keys still work" {
+  expect not screen_after("m").contains("Cones up") and screen_after("m").contains("@Yard")
+  expect screen_after("mJm").lines()[..23] == screen_after("J").lines()[..23]
+}
+
+test "a narrow screen keeps the names and the finishing time" {
+  var state = old_town(), session = ui.Session.new((60, 24))
+  screen = render(edit session, edit state).text()
+  expect screen.contains("Main center") and screen.contains("Back 01:07")
+}
