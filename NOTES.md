@@ -14,3 +14,17 @@
 5. Every pass is painted once, without a stop, in the order and direction that the foreman chose.
 6. No street's cones come up while a line on it or across it is wet, or still to be painted.
 7. Reordering and saving never lose a pass, or anything else in the job file.
+
+## Other rules
+- The truck starts with full tanks and a clean gun. There's no flush before the first pass or after the last, and a flush uses no paint.
+- A flush comes straight after the pass before it, so that lines dry meanwhile.
+- The truck goes to refill only when the next pass needs more than its tank holds, and then fills every tank.
+- A block starts to dry when the truck has painted to its end. It may be crossed at the very second that it's dry.
+- The truck waits only at corners, and can turn around at any of them in no time. Cones don't stop it.
+- Travel is rounded up to a second, paint to a hundredth of a gallon, and cone times to a minute.
+- A time that's 24 hours or more after the start has a mark such as `+2d`, for two dates after the start's. Changes to daylight saving time are ignored.
+- A job doesn't open if a pass goes the wrong way, crosses itself, outlasts a full tank, can't be reached or would strand the truck. Nor does it if two corners are in one place, or a street runs exactly through a corner that it doesn't list.
+- Reversing a pass against a one-way block is refused.
+- Saving moves a pass's line together with the comment on that line. It's refused if the file has changed since it was opened or last saved.
+- `w` replaces the last sheet without asking, but never the job file.
+- An order that isn't saved is printed when the program ends.
