@@ -15,6 +15,7 @@ pub type Order {
   // Whatever edits are made, the plan that's shown is a safe one for the order that's shown.
   claim rules.is_safe(@job, @plan.steps)
   claim rules.passes_painted(@plan.steps) == @job.passes
+  claim rules.leaves_truck_at(@job, @plan.steps, @job.yard, @plan.end)
   claim cones.is_safe(@job.network, @plan.steps, @reopenings)
 
 pub fn Order.new(take night: Job) -> Order {

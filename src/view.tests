@@ -89,6 +89,7 @@ test "no keys lose a pass on any screen, and u undoes them all" (
   columns: u8,
   rows: u8,
 ) {
+  set_time_limit(120s)
   var state = old_town(), session = ui.Session.new((columns, rows % 60))
   choices = ["j", "k", "J", "K", "r", "u", "\t", down, end]
   for key in keys { session.send_keys(choices[key % choices.size]) }
