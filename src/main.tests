@@ -138,3 +138,82 @@ test "the sheet never replaces the job" {
   expect exit_code_after("w") == 0
   expect Fs.files["night.job"] == old_town and Stdout.out.contains("it would replace the job file")
 }
+
+const mill_edge = "pass Mill edge: white, A B, dry 15 min, 16.5 gal/mi"
+const hill_edge = "pass Hill edge: white, B C, dry 15 min, 16.5 gal/mi"
+
+// A job with a pass under each street, on lines 12 and 14.
+fn two_streets(first: Str = mill_edge, second: Str = hill_edge) -> Text {
+  """
+    start 22:00
+    drive 15 mph
+    paint 5 mph
+    flush 8 min
+    refill 20 min
+    tank white 30 gal
+    corner A 0 0
+    corner B 1100 0
+    corner C 1100 900
+    yard A
+    street Mill Rd: A - B
+    {first}
+    street Hill St: B - C
+    {second}
+
+    """
+}
+
+// Presses the keys, which have to leave nothing unsaved, and returns what the file then holds.
+fn saved_after(take text: Text, keys: Str) -> Text {
+  run_as_written()
+  Fs.files["night.job"] = text.into_bytes()
+  Stdin.after(2s, "qd")
+  expect exit_code_after(keys) == 0
+  expect not Stdout.out.contains("wasn't saved")
+  Fs.files["night.job"].utf8_lossy()
+}
+
+fn printed_sheet(take text: Text) -> Text {
+  Fs.files["night.job"] = text.into_bytes()
+  Env.arguments = ["night.job", "--print"]
+  Stdout.out.clear()
+  expect main() == 0
+  Stdout.out.utf8_lossy()
+}
+
+test "a pass can be saved above its street" {
+  saved = saved_after(two_streets(), "Js")
+  expect Stdout.out.contains("Saved the order") and saved == two_streets(hill_edge, mill_edge)
+
+  printed = printed_sheet(saved)
+  expect printed.contains("22:00:50  PAINT   #1 Hill edge")
+  expect printed.contains("22:19:24  PAINT   #2 Mill edge")
+  expect printed.contains("22:37:44  Done")
+  expect printed.contains("22:18  Hill St, once") and printed.contains("22:37  Mill Rd, once")
+}
+
+test "a pass can be saved above its street on the way out" {
+  saved = saved_after(two_streets(), "Jrqs")
+  expect saved == two_streets(hill_edge, "pass Mill edge: white, B A, dry 15 min, 16.5 gal/mi")
+
+  printed = printed_sheet(saved)
+  expect printed.contains("22:18:34  PAINT   #2 Mill edge") and printed.contains("22:21:04  Done")
+}
+
+test "saving after an undo puts the file back as it began" {
+  expect saved_after(two_streets(), "Jsus") == two_streets()
+}
+
+test "a pass can be saved above its corner and its tank" {
+  yellow_edge = hill_edge.replace("white", "yellow")
+  below = "\ncorner C 1100 900\ntank yellow 35 gal"
+  text = two_streets(mill_edge + below, yellow_edge).replace("corner C 1100 900\nyard", "yard")
+  saved = saved_after(text, "Js")
+  expect saved
+    == two_streets(yellow_edge + below, mill_edge).replace("corner C 1100 900\nyard", "yard")
+
+  printed = printed_sheet(saved)
+  expect printed.contains("22:00:50  PAINT   #1 Hill edge, yellow, north B-C, 2.82 of 35.00 gal")
+  expect printed.contains("22:02:53  FLUSH")
+  expect printed.contains("22:19:24  PAINT   #2 Mill edge, white, east A-B, 3.44 of 30.00 gal")
+}
