@@ -14,6 +14,7 @@
 5. Every pass is painted once, without a stop, in the order and direction that the foreman chose.
 6. No street's cones come up while a line on it or across it is wet, or still to be painted.
 7. Reordering and saving never lose a pass, or anything else in the job file.
+8. Any order that the screen shows can be saved, however the job file is laid out, and opens again as the same order with the same sheet.
 
 ## Other rules
 - The truck starts with full tanks and a clean gun. There's no flush before the first pass or after the last, and a flush uses no paint.
@@ -24,7 +25,8 @@
 - Travel is rounded up to a second, paint to a hundredth of a gallon, and cone times to a minute.
 - A time that's 24 hours or more after the start has a mark such as `+2d`, for two dates after the start's. Changes to daylight saving time are ignored.
 - A job doesn't open if a pass goes the wrong way, crosses itself, outlasts a full tank, can't be reached or would strand the truck. Nor does it if two corners are in one place, or a street runs exactly through a corner that it doesn't list.
+- A pass whose corner, block or tank is nowhere in the file is refused with its line number. Any line that's miswritten is reported first, since it may be the one that the pass needs.
 - Reversing a pass against a one-way block is refused.
-- Saving moves a pass's line together with the comment on that line. It's refused if the file has changed since it was opened or last saved.
+- Saving leaves line endings and a byte-order mark where they are. It's refused if the file has changed since it was opened or last saved.
 - `w` replaces the last sheet without asking, but never the job file.
 - An order that isn't saved is printed when the program ends.

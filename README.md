@@ -43,7 +43,9 @@ The example starts in a poor order, with five flushes and 40 minutes of waiting.
     pass Mill center: yellow, A B C, dry 25 min, 33 gal/mi
     pass Hill edge: white, C D A, dry 15 min, 16.5 gal/mi
 
-Give a corner or a tank before the lines that use it. Blocks are straight, so add corners to follow a bend. Streets meet only at a corner that both list, and blocks that cross anywhere else are taken for a bridge. A pass's line runs through each corner between its first and its last. For a line that breaks at a corner, write two passes.
+A street and the yard need their corners above them. Every other line may go anywhere, so a pass can be under its street, or even above the corners, streets and tank that it uses. The running order is the order of the pass lines. Saving moves only those, each with the comment on its line, and leaves every other line as it was.
+
+Blocks are straight, so add corners to follow a bend. Streets meet only at a corner that both list, and blocks that cross anywhere else are taken for a bridge. A pass's line runs through each corner between its first and its last. For a line that breaks at a corner, write two passes.
 
 ## What's proved
 
@@ -60,4 +62,5 @@ For any job as it was read, and after any edits, these hold of the planned steps
 
 - A model crew follows the printed sheet in generated towns. That tests the rules above from the job's text to the sheet's. It also tests that travel times match the speeds, that routes are the quickest, that no wait, flush or refill is needless, that cones aren't late, and that a job is refused for want of a route only if there's none.
 - Reading the job file, the screen, the keys, the map, the reasons given for waits and detours, and saving (with a failing disk too) are tested.
+- In generated layouts of a job file, any order is saved with only its pass lines moved, and opens again as the same order with the same sheet.
 - Every save checks that the new text reads back as the same job.

@@ -9,6 +9,19 @@ pub data Mistake { message: Text, line_number: Int? = none }
 
 type Amount = Decimal(2)
 
+const byte_order_mark = "\u{feff}"
+
+// A pass as its line gives it. Saving can put it on any pass's line, so its tank, corners and
+// blocks aren't looked up until the whole file has been read.
+type WrittenPass {
+  line_number: Int,
+  name: Text,
+  color: Color,
+  corners: List<Text>,
+  drying_time: Delay,
+  rate: GallonsPerMile,
+} where corners.size >= 2
+
 // What the lines so far have said.
 type Draft {
   title: Text? = none,
@@ -20,7 +33,7 @@ type Draft {
   refill_time: Delay? = none,
   tanks: Map<Color, Gallons> = Map(),
   network: Network = Network {},
-  passes: List<Pass> = [],
+  passes: List<WrittenPass> = [],
 }
 
 fn mistake(message: Str) -> Mistake { Mistake { message } }
@@ -71,7 +84,7 @@ fn set_once<T>(edit setting: T?, take value: T) {
   setting = value
 }
 
-fn Draft.corner_named(self, name: Str) -> CornerId {
+fn Draft.corner_above(self, name: Str) -> CornerId {
   @network.find_corner(name) else fail mistake("there's no corner {name} above this line")
 }
 
@@ -110,7 +123,7 @@ fn Draft.add_street(edit self, text: Str) {
   for at in 1..words.size by 2 {
     (left, link, right) = (words[at - 1], words[at], words[at + 1])
     if link is not "-" | ">" | "<" { fail wrong }
-    (from, to) = (@corner_named(left), @corner_named(right))
+    (from, to) = (@corner_above(left), @corner_above(right))
     if from == to { fail mistake("a block can't join {left} to itself") }
     if @network.hop_between(from, to) is not none {
       fail mistake("there's already a block between {left} and {right}")
@@ -122,33 +135,44 @@ fn Draft.add_street(edit self, text: Str) {
   }
 }
 
-fn Draft.add_pass(edit self, text: Str) {
+fn Draft.add_pass(edit self, text: Str, line_number: Int) {
   wrong = expected("pass Main center: yellow, A B C, dry 20 min, 16.5 gal/mi")
   (name, details) = split_name(text) else fail wrong
   [color, course, drying, rate] = details.split(',').map(part => part.trim()) else fail wrong
   ("dry", minutes) = split_keyword(drying) else fail wrong
   if @passes.any(pass => pass.name == name) { fail mistake("there's already a pass named {name}") }
-  if not @tanks.has(color) { fail mistake("there's no {color} tank above this line") }
 
-  names = course.words().list()
-  var hops = List<Hop>()
-  for at in 1..names.size {
-    hop = @network.hop_between(@corner_named(names[at - 1]), @corner_named(names[at]))
-      else fail mistake("no block joins {names[at - 1]} and {names[at]}")
-    hops.push(hop)
-  }
-
-  if hops.is_empty() { fail mistake("a pass needs at least two corners") }
-  @passes.push(Pass {
+  corners: List<Text> = course.words().map(word => copy word)
+  if corners.size < 2 { fail mistake("a pass needs at least two corners") }
+  @passes.push(WrittenPass {
+    line_number,
     name,
     color,
-    hops,
+    corners,
     drying_time: parse_minutes(minutes),
     rate: GallonsPerMile.units(parse_positive(rate, "gal/mi")),
   })
 }
 
-fn Draft.add_line(edit self, line: Str) {
+fn Draft.look_up(self, written: WrittenPass) -> Pass {
+  WrittenPass { name, color, corners, drying_time, rate, .. } = written
+  if not @tanks.has(color) { fail mistake("there's no {color} tank") }
+
+  ids = corners.map(corner => {
+    @network.find_corner(corner) else fail mistake("there's no corner {corner}")
+  })
+
+  var hops = List<Hop>()
+  for at in 1..ids.size {
+    hop = @network.hop_between(ids[at - 1], ids[at])
+      else fail mistake("no block joins {corners[at - 1]} and {corners[at]}")
+    hops.push(hop)
+  }
+
+  Pass { name, color, hops, drying_time, rate }
+}
+
+fn Draft.add_line(edit self, line: Str, line_number: Int) {
   (keyword, rest) = split_keyword(line)
 
   // Names end up on the terminal and the printer.
@@ -160,7 +184,7 @@ fn Draft.add_line(edit self, line: Str) {
     "" => {}
     "title" => set_once(edit @title, copy rest)
     "start" => set_once(edit @start, clock.parse(rest) else fail expected("start 22:00"))
-    "yard" => set_once(edit @yard, @corner_named(rest))
+    "yard" => set_once(edit @yard, @corner_above(rest))
     "drive" => set_once(edit @driving_speed, Mph.units(parse_positive(rest, "mph")))
     "paint" => set_once(edit @painting_speed, Mph.units(parse_positive(rest, "mph")))
     "flush" => set_once(edit @flush_time, parse_minutes(rest))
@@ -168,7 +192,7 @@ fn Draft.add_line(edit self, line: Str) {
     "tank" => @add_tank(rest)
     "corner" => @add_corner(rest)
     "street" => @add_street(rest)
-    "pass" => @add_pass(rest)
+    "pass" => @add_pass(rest, line_number)
     else => fail mistake("a line can't begin with \"{keyword}\"")
   }
 }
@@ -189,8 +213,15 @@ fn check_for_skipped_corners(network: Network) {
 pub fn parse(text: Str) -> Job {
   var draft = Draft {}
   for at, line in text.lines() {
-    draft.add_line(line.replace("\t", " ")) catch e { fail Mistake { ..e, line_number: at + 1 } }
+    line_number = at + 1
+    draft.add_line(line.replace("\t", " "), line_number) catch e {
+      fail Mistake { ..e, line_number }
+    }
   }
+
+  passes = draft.passes.map(written => {
+    draft.look_up(written) catch e { fail Mistake { ..e, line_number: written.line_number } }
+  })
 
   check_for_skipped_corners(draft.network)
   Job {
@@ -205,7 +236,7 @@ pub fn parse(text: Str) -> Job {
       refill_time: draft.refill_time else fail missing("refill 20 min"),
       tanks: draft.tanks,
     },
-    passes: draft.passes,
+    passes,
   }
 }
 
@@ -229,13 +260,17 @@ fn with_corners(line: Str, corners: Str) -> Text {
 // Rewrites the text that a job was read from, to give its passes their new order and directions.
 // A pass takes its own line's comment with it, and every other line stays as it was.
 pub fn with_order(text: Str, night: Job) -> Text {
+  // The mark belongs to the file, and not to a pass on its first line.
+  mark = if text.starts_with(byte_order_mark) { byte_order_mark } else { "" }
+  old_lines = text.trim_prefix(mark).split('\n').list()
+
   var pass_lines = Map<Text, Str>()
-  for line in text.split('\n') {
+  for line in old_lines {
     if pass_name(line) is some(name) { pass_lines[name] = line.trim_suffix("\r") }
   }
 
   var lines = List<Text>(), placed = 0
-  for line in text.split('\n') {
+  for line in old_lines {
     if pass_name(line) is none {
       lines.push(line)
       continue
@@ -247,7 +282,7 @@ pub fn with_order(text: Str, night: Job) -> Text {
     placed += 1
   }
 
-  rewritten = lines.join("\n")
+  rewritten = mark + lines.join("\n")
   reads_back = (parse(rewritten) == night) catch _ { false }
   if not reads_back { panic("the rewritten file doesn't hold the same job") }
   rewritten

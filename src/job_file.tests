@@ -48,15 +48,30 @@ test "a mistake is reported with its line" {
     ("corner G 1.5 0", "1.5 should be a whole number of feet"),
     ("corner G 100000001 0", "100000001 feet is too far away"),
     ("street Lane: A - Z", "there's no corner Z above this line"),
+    ("yard Z", "there's no corner Z above this line"),
     ("street Lane: A - A", "a block can't join A to itself"),
     ("street Lane: B > A", "there's already a block between B and A"),
     ("street Lane: A E F", `expected something like "street Main St: A - B > C"`),
-    ("pass a: red, A B, dry 1 min, 1 gal/mi", "there's no red tank above this line"),
+    ("pass a: red, A B, dry 1 min, 1 gal/mi", "there's no red tank"),
+    ("pass a: white, A Z, dry 1 min, 1 gal/mi", "there's no corner Z"),
     ("pass a: white, A C, dry 1 min, 1 gal/mi", "no block joins A and C"),
     ("pass a: white, A, dry 1 min, 1 gal/mi", "a pass needs at least two corners"),
     ("title \x1b[2J", "it has a control character"),
   )
   expect parse("{six_corners}\n{line}") fails Mistake { message, line_number: 21 }
+}
+
+test "a street and the yard need their corners above them" {
+  expect parse("{each("yard A", "street Lane: A - E")}\n{six_corners}") fails Mistake {
+    message: "there's no corner A above this line",
+    line_number: 1,
+  }
+}
+
+test "a miswritten line is reported before a pass that needs it, but not before a miswritten pass" {
+  text = "pass a: red, A B, dry 1 min, 1 gal/mi\n{six_corners}\ntank red 5"
+  expect parse(text) fails Mistake { line_number: 22, .. }
+  expect parse(text.replace("dry 1 min", "dry soon")) fails Mistake { line_number: 1, .. }
 }
 
 test "a street can't skip a corner that it runs through, but may bridge a block" {
@@ -104,6 +119,15 @@ test "saving keeps comments, spacing and line endings" {
   night.passes = [night.passes[1], night.passes[0].reversed()]
   expect with_order(text, night)
     == "{six_corners}\n{two}\r\n# pass between: them\n{one.replace(" A  B ", "B A")}"
+}
+
+test "a byte-order mark stays at the top when the pass on the first line moves" {
+  one = "pass one: white, A B, dry 1 min, 1 gal/mi"
+  two = "pass two: white, B C, dry 1 min, 1 gal/mi"
+  text = "\u{feff}{one}\n{six_corners}\n{two}"
+  var night = parse(text)
+  night.passes.swap(0, 1)
+  expect with_order(text, night) == "\u{feff}{two}\n{six_corners}\n{one}"
 }
 
 test "any order is read back as it was saved" (edits: List<(u8, u8)>) {

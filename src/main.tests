@@ -217,3 +217,27 @@ test "a pass can be saved above its corner and its tank" {
   expect printed.contains("22:02:53  FLUSH")
   expect printed.contains("22:19:24  PAINT   #2 Mill edge, white, east A-B, 3.44 of 30.00 gal")
 }
+
+test "passes at the very top give the same sheet" {
+  printed = printed_sheet("{mill_edge}\n{hill_edge}\n{two_streets("", "")}")
+  expect printed == printed_sheet(two_streets())
+  expect printed.contains("22:00:00  PAINT   #1 Mill edge")
+  expect printed.contains("22:02:30  PAINT   #2 Hill edge") and printed.contains("22:21:04  Done")
+}
+
+test "a pass is refused for what's nowhere in the file, and a street for a corner below it" {
+  corner = "corner C 1100 900\n"
+  (text, message) = each(
+    (
+      two_streets(second: hill_edge.replace("white", "blue")),
+      "line 14 of the job: there's no blue tank",
+    ),
+    (two_streets(mill_edge.replace("A B", "A C")), "line 12 of the job: no block joins A and C"),
+    (
+      two_streets().replace(corner, "") + corner,
+      "line 12 of the job: there's no corner C above this line",
+    ),
+  )
+  Fs.files["night.job"] = copy text.bytes
+  expect main() == 1 and Log.lines == ["wetpaint: {message}"]
+}
