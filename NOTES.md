@@ -1,10 +1,7 @@
 # Notes
 
 ## Open questions
-- **What counts as crossing a line?** The program takes the careful reading. A wet line closes its whole block, in both directions, and every corner that it runs through. It stops short of its first and last corners, so those stay open.
-- **Must the truck go around whenever it can?** It takes whichever gets it there sooner, so it waits one minute rather than drive ten. On a tie it waits.
-- **Does a line across a street keep that street closed?** Here it does, since traffic would track it. So a street can stay coned after its own lines are dry.
-- **Is there one tank or several?** Here each color has a tank, and they share one gun.
+None.
 
 ## Rules that must always hold
 1. The truck never drives or paints over a line before it has dried.
@@ -17,6 +14,10 @@
 8. Any order that the screen shows can be saved, however the job file is laid out, and opens again as the same order with the same sheet.
 
 ## Other rules
+- A wet line closes its whole block, in both directions, and every corner that it runs through. It stops short of its first and last corners, so those stay open.
+- The truck goes around wet paint or waits for it, whichever gets it there sooner. On a tie it waits.
+- A line across a street keeps that street coned, even after the street's own lines are dry.
+- Each color has a tank, and they share one gun.
 - The truck starts with full tanks and a clean gun. There's no flush before the first pass or after the last, and a flush uses no paint.
 - A flush comes straight after the pass before it, so that lines dry meanwhile.
 - The truck goes to refill only when the next pass needs more than its tank holds, and then fills every tank.
