@@ -130,6 +130,15 @@ test "a byte-order mark stays at the top when the pass on the first line moves" 
   expect with_order(text, night) == "\u{feff}{two}\n{six_corners}\n{one}"
 }
 
+test "a line ending with two CRs stays where it is" {
+  one = "pass one: white, A B, dry 1 min, 1 gal/mi"
+  two = "pass two: white, B C, dry 1 min, 1 gal/mi"
+  text = "{six_corners}\n{one}\r\r\n{two}"
+  var night = parse(text)
+  night.passes.swap(0, 1)
+  expect with_order(text, night) == "{six_corners}\n{two}\r\r\n{one}"
+}
+
 test "any order is read back as it was saved" (edits: List<(u8, u8)>) {
   var night = parse(old_town)
   for (first, second) in edits {
