@@ -266,7 +266,7 @@ pub fn with_order(text: Str, night: Job) -> Text {
 
   var pass_lines = Map<Text, Str>()
   for line in old_lines {
-    if pass_name(line) is some(name) { pass_lines[name] = line.trim_suffix("\r") }
+    if pass_name(line) is some(name) { pass_lines[name] = line.trim_end_chars("\r") }
   }
 
   var lines = List<Text>(), placed = 0
@@ -278,7 +278,8 @@ pub fn with_order(text: Str, night: Job) -> Text {
 
     pass = night.passes[placed]
     moved = with_corners(pass_lines[pass.name], night.network.names_along(pass.hops).join(" "))
-    lines.push(if line.ends_with("\r") { "{moved}\r" } else { moved })
+    ending = line[line.trim_end_chars("\r").size..]
+    lines.push(moved + ending)
     placed += 1
   }
 
