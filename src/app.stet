@@ -15,9 +15,10 @@ pub fn Page.next(self) -> Page { Page.all[(Int(self) + 1) % Page.all.size] }
 
 pub data App {
   order: Order,
-  saved_text: Text,  // What the job file holds.
+  saved_text: Text,  // What the job file held when it was opened or last saved.
   saved_passes: List<Pass>,
-  selected: Size = 0,  // A pass, or the row below the last, which is the drive home.
+  texts_in_doubt: List<Text> = [],  // What the saves that have failed since may have left there.
+  selected: Size = 0,               // A pass, or the row below the last, which is the drive home.
   selected_street: Size = 0,
   page: Page = :order,
   is_map_large: Bool = false,
@@ -30,11 +31,24 @@ pub fn App.new(take running_order: Order, take saved_text: Text) -> App {
   App { saved_text, saved_passes: running_order.job.passes, order: running_order }
 }
 
-pub fn App.is_saved(self) -> Bool { @order.job.passes == @saved_passes }
+pub fn App.is_saved(self) -> Bool {
+  @order.job.passes == @saved_passes and @texts_in_doubt.is_empty()
+}
 
 pub fn App.mark_saved(edit self, take text: Text) {
   @saved_text = text
   @saved_passes = @order.job.passes
+  @texts_in_doubt.clear()
+}
+
+// A save can fail after the new file has taken the old one's place, so the file may hold either.
+pub fn App.mark_in_doubt(edit self, take text: Text) {
+  if text != @saved_text { @texts_in_doubt.push_unique(text) }
+}
+
+// Whether the job file could hold this with nobody else having changed it.
+pub fn App.is_own_text(self, contents: [u8]) -> Bool {
+  contents == @saved_text or @texts_in_doubt.any(text => contents == text)
 }
 
 pub fn App.pass_count(self) -> Size { @order.job.passes.size }

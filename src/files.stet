@@ -20,11 +20,13 @@ Refusal is Shown {
 fn save_order(path: Path, edit state: App) {
   text = job_file.with_order(state.saved_text, state.order.job)
   io.update(path, found => {
-    // The file can hold the new text already, if the last try failed only at its very end.
     contents = found else fail Refusal.job_changed
-    if contents != state.saved_text and contents != text { fail Refusal.job_changed }
+    if not state.is_own_text(contents) and contents != text { fail Refusal.job_changed }
     copy text.bytes
-  })
+  }) catch io.Error(e) {
+    state.mark_in_doubt(text)
+    fail e
+  }
 
   state.mark_saved(text)
 }

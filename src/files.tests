@@ -1,0 +1,116 @@
+// Saves on a disk that fails at any call, while the foreman goes on editing.
+import sim
+import system { FakeDisk, FakeLog }
+import ./job { Job }
+import ./order { Order }
+import ./samples
+
+const original = samples.six_corners_text([
+  "top: white, A B C, dry 30 min, 1 gal/mi",
+  "west: white, A D, dry 5 min, 1 gal/mi",
+  "middle: yellow, B E, dry 5 min, 1 gal/mi",
+])
+
+const paths = Paths { job: "night.job", sheet: "sheet.txt" }
+
+with Fs, Disk, FileInfo, FileControl = FakeDisk.new(), Log = FakeLog.new()
+
+fn open() -> App {
+  Fs.files["night.job"] = copy original.bytes
+  App(Order(job_file.parse(original)), original)
+}
+
+fn on_disk() -> Text { Fs.files["night.job"].utf8_lossy() }
+
+// The folder's sync is the second, and comes after the new file has taken the old one's place.
+fn fail_at_the_very_end(edit state: App) {
+  before = on_disk()
+  Fs.syncs_before_failure = 1
+  perform(paths, edit state, :save_order)
+  Fs.syncs_before_failure = none
+  expect state.notice is some(:warning(_)) and on_disk() != before
+}
+
+test "after a save fails with the new file in place, a further edit can be saved" {
+  var state = open()
+  state.reverse_selected()
+  fail_at_the_very_end(edit state)
+  state.move_later()
+  perform(paths, edit state, :save_order)
+  expect state.notice == :info("Saved the order in night.job.")
+  expect state.is_saved() and job_file.parse(on_disk()) == state.order.job
+}
+
+test "after such a failure, undoing the edit doesn't make the order count as saved" {
+  var state = open()
+  state.reverse_selected()
+  fail_at_the_very_end(edit state)
+  state.undo()
+  expect not state.is_saved()
+  perform(paths, edit state, :save_order)
+  expect state.is_saved() and on_disk() == original
+}
+
+test "after such a failure, someone else's change still isn't overwritten" {
+  var state = open()
+  state.reverse_selected()
+  fail_at_the_very_end(edit state)
+  theirs = on_disk() + "\n# Mind the school."
+  Fs.files["night.job"] = copy theirs.bytes
+  state.move_later()
+  perform(paths, edit state, :save_order)
+  expect on_disk() == theirs and not state.is_saved()
+}
+
+type Row = Int where 0 <= it <= 2
+type CallCount = Int where 0 <= it <= 40  // A save makes fewer than 30 calls.
+
+type Event =
+  | move_later(Row)
+  | reverse_pass(Row)
+  | undo
+  | save
+  | save_failing_after(CallCount)
+  | save_failing_at_the_end
+
+fn make_happen(edit state: App, event: Event) {
+  if event is :move_later(row) | :reverse_pass(row) { state.selected = row }
+  if event is :save_failing_after(calls) { Fs.failing_calls = [calls] }
+  if event is :save_failing_at_the_end { Fs.syncs_before_failure = 1 }
+  match event {
+    :move_later(_) => state.move_later()
+    :reverse_pass(_) => state.reverse_selected()
+    :undo => state.undo()
+    :save | :save_failing_after(_) | :save_failing_at_the_end =>
+      perform(paths, edit state, :save_order)
+  }
+
+  Fs.failing_calls = []
+  Fs.syncs_before_failure = none
+}
+
+// The file always holds an order that the foreman saved, and it's the screen's unless the screen
+// says otherwise. A save on a sound disk always works, and outlasts a power cut.
+fn check_saves(events: [Event]) {
+  var state = open()
+  var offered: List<Job> = [state.order.job]
+  for event in events + [Event.save] {
+    make_happen(edit state, event)
+    if event is not :move_later(_) | :reverse_pass(_) | :undo { offered.push(state.order.job) }
+    held = job_file.parse(on_disk())
+    expect offered.has(held)
+    expect held == state.order.job or not state.is_saved()
+    if event is :save { expect state.is_saved() }
+  }
+
+  Disk.restart(Sim.below(9))
+  expect job_file.parse(on_disk()) == state.order.job
+}
+
+test "whatever saves have failed, the next one works" (events: List<Event>) { check_saves(events) }
+
+test "a save may fail at any call, and so may the next" {
+  failing = Event.save_failing_after(each(0..=40))
+  second = each(Event.save_failing_after(0), Event.save_failing_at_the_end, failing)
+  check_saves([:reverse_pass(0), failing, :move_later(0), second, :undo, :undo])
+}
