@@ -94,6 +94,7 @@ fn Shift.next(self, take action: Action, duration: Seconds) -> Step {
 fn Shift.record(edit self, take step: Step) {
   proved require step.corner == @corner and step.start == @now
   proved require rules.moves_legally(@job.network, step) and rules.is_done_in_full(@job, step)
+  proved require rules.keeps_to_speed(@job, step)
   proved require every leg in rules.legs_of(step) { @paint.is_clear(leg, 0) }
   proved require if step.action is :paint(stripe) { @is_ready_for(stripe.pass) }
 

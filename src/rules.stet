@@ -1,6 +1,6 @@
 // What makes a plan safe, in terms of its steps alone. Only claims use this, and it shares none of
 // the planner's records of wet paint, the tanks or the gun.
-import ./job { Color, Job, Pass }
+import ./job { Color, Job, Mph, Pass }
 import ./plan { Step, Stripe }
 import ./streets { CornerId, Hop, Network }
 import ./wet { Leg }
@@ -35,6 +35,22 @@ pub spec fn moves_legally(network: Network, step: Step) -> Bool {
     and legs[0].hop.from == step.corner
     and (every at in 1..legs.size { legs[at - 1].hop.to == legs[at].hop.from })
     and (every leg in legs { network.is_legal(leg.hop) })
+}
+
+// The leg lasts the fewest whole seconds in which that speed covers its length. A speed's units are
+// hundredths of a mile an hour.
+pub spec fn takes_its_time(leg: Leg, speed: Mph) -> Bool {
+  seconds = leg.end - leg.start
+  feet_in_100_hours = speed.units * 5280
+  (seconds - 1) * feet_in_100_hours < leg.hop.feet * 100 * 3600 <= seconds * feet_in_100_hours
+}
+
+pub spec fn keeps_to_speed(night: Job, step: Step) -> Bool {
+  match step.action {
+    :drive(leg) => takes_its_time(leg, night.truck.driving_speed)
+    :paint(stripe) => every leg in stripe.legs { takes_its_time(leg, night.truck.painting_speed) }
+    :wait(_) | :detour(_) | :flush(_) | :refill => true
+  }
 }
 
 pub spec fn is_same_block(one: Hop, other: Hop) -> Bool {
@@ -117,6 +133,7 @@ pub spec fn leaves_truck_at(night: Job, steps: [Step], corner: CornerId, time: I
 pub spec fn may_follow(night: Job, earlier: [Step], step: Step) -> Bool {
   leaves_truck_at(night, earlier, step.corner, step.start)
     and moves_legally(night.network, step)
+    and keeps_to_speed(night, step)
     and crosses_nothing_wet(earlier, step)
     and is_done_in_full(night, step)
     and (if step.action is :paint(stripe) {

@@ -57,11 +57,15 @@ pub fn Network.hop_between(self, from: CornerId, to: CornerId) -> Hop? {
   none
 }
 
-// A block joins the hop's corners, and if it's one-way, the hop follows it.
+// The same stretch of the same street, from its other end.
+pub spec fn Hop.is_reverse_of(self, other: Hop) -> Bool {
+  @from == other.to and @to == other.from and @street == other.street and @feet == other.feet
+}
+
+// The hop has a block's own corners, street and length, and if that's one-way, the hop follows it.
 pub spec fn Network.is_legal(self, hop: Hop) -> Bool {
   any block in @blocks {
-    (block.forward.from == hop.from and block.forward.to == hop.to)
-      or (block.forward.from == hop.to and block.forward.to == hop.from and not block.is_one_way)
+    hop == block.forward or (hop.is_reverse_of(block.forward) and not block.is_one_way)
   }
 }
 
@@ -77,7 +81,7 @@ pub spec fn Network.is_walk(self, hops: [Hop], from: CornerId, to: CornerId) -> 
 }
 
 pub fn Network.allows(self, hop: Hop) -> Bool {
-  claim if result { @is_legal(hop) }
+  claim result == @is_legal(hop)
 
   @blocks.any(block => {
     hop == block.forward or (not block.is_one_way and hop == block.forward.reversed())

@@ -18,6 +18,7 @@ pub type WetPaint { lines: Map<Spot, Line> = Map() }
 // Rounds the time up to a whole second.
 pub fn Leg.new(hop: Hop, speed: Mph, start: Time) -> Leg {
   claim result.hop == hop and result.start == start and result.end >= start
+  claim rules.takes_its_time(result, speed)
 
   Leg { hop, start, end: start + (hop.feet * 3600 * 100).ceil_div(speed.units * feet_per_mile) }
 }
@@ -29,6 +30,7 @@ pub fn Leg.later_by(self, delay: Seconds) -> Leg {
 // Times the hops with no stop between them.
 pub fn nonstop(hops: [Hop], speed: Mph, start: Time) -> List<Leg> {
   claim result.size == hops.size and every at, leg in result { leg.hop == hops[at] }
+  claim every leg in result { rules.takes_its_time(leg, speed) }
   claim if result.last() is some(last) { rules.is_nonstop(result, start, last.end) }
 
   var legs = List<Leg>(), now = start
