@@ -35,6 +35,7 @@ type Draft {
   network: Network = Network {},
   passes: List<WrittenPass> = [],
 }
+  claim @network.is_measured() and @network.has_no_twins()
 
 fn mistake(message: Str) -> Mistake { Mistake { message } }
 
@@ -211,6 +212,10 @@ fn check_for_skipped_corners(network: Network) {
 }
 
 pub fn parse(text: Str) -> Job {
+  claim if succeeds {
+    result.network.is_measured() and result.network.has_no_twins()
+  }
+
   var draft = Draft {}
   for at, line in text.lines() {
     line_number = at + 1

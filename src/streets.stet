@@ -1,4 +1,5 @@
 // The street network, and which way each block may be driven.
+import ./rules
 
 pub type CornerId = Size  // A position in `Network.corners`.
 pub type StreetId = Size  // A position in `Network.streets`.
@@ -19,8 +20,41 @@ pub type Spot = block(CornerId, CornerId) | corner(CornerId)
 
 pub data Network { corners: List<Corner> = [], streets: List<Text> = [], blocks: List<Block> = [] }
 
+// It's the fewest whole feet that reach from one corner to the other.
+pub spec fn is_distance(feet: Int, one: Corner, other: Corner) -> Bool {
+  (east, north) = (one.east - other.east, one.north - other.north)
+  square = east * east + north * north
+  square <= feet * feet and (feet == 0 or (feet - 1) * (feet - 1) < square)
+}
+
+// Each block is on a street that has a name, and is as long as its corners are apart.
+pub spec fn Network.is_measured(self) -> Bool {
+  every block in @blocks {
+    hop = block.forward
+    hop.street < @streets.size
+      and hop.from < @corners.size
+      and hop.to < @corners.size
+      and is_distance(hop.feet, @corners[hop.from], @corners[hop.to])
+  }
+}
+
+// A twin of a block would be a way around its one-way sign, and a twin of a corner would be a way
+// through its wet paint.
+pub spec fn Network.has_no_twins(self) -> Bool {
+  (every later, block in @blocks {
+    every at in 0..later { not rules.is_same_block(@blocks[at].forward, block.forward) }
+  })
+    and every later, corner in @corners {
+      every at in 0..later {
+        @corners[at].east != corner.east or @corners[at].north != corner.north
+      }
+    }
+}
+
 // The straight distance, rounded up so that paint is never underestimated.
 pub fn Corner.feet_to(self, other: Corner) -> Size {
+  claim is_distance(result, self, other)
+
   square = (other.east - @east).pow(2) + (other.north - @north).pow(2)
   root = square.isqrt()
   if root * root == square { root } else { root + 1 }
