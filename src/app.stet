@@ -58,6 +58,18 @@ fn difference(seconds: Seconds) -> Text {
   "{clock.span(seconds.abs())} {if seconds < 0 { "sooner" } else { "later" }}"
 }
 
+// Since `before`, just this edit has been made, and it's the next to undo. Or else it was refused
+// with a warning, and the order and the selection are as they were.
+spec fn App.has_tried(self, before: App, change: Edit, row: Int) -> Bool {
+  if @notice is some(:warning(_)) {
+    identical(self, App { ..before, notice: @notice })
+  } else {
+    change.leads(before.order.job.passes, @order.job.passes)
+      and @edits == before.edits + [change]
+      and @selected == row
+  }
+}
+
 // Makes an edit and says what it did to the night, or else says why it's refused.
 fn App.try_edit(edit self, change: Edit, done: Str) -> Bool {
   old_end = @order.plan.end
@@ -78,24 +90,51 @@ fn App.edit_and_select(edit self, change: Edit, done: Str, row: Size) {
 }
 
 pub fn App.move_earlier(edit self) {
+  spec row = old @selected
+  claim if 0 < row < (old self).pass_count() {
+    @has_tried(old self, :swap_with_next(row - 1), row - 1)
+  } else {
+    identical(self, old self)
+  }
+
   if 0 < @selected < @pass_count() {
     @edit_and_select(:swap_with_next(@selected - 1), "Moved", @selected - 1)
   }
 }
 
 pub fn App.move_later(edit self) {
+  spec row = old @selected
+  claim if row + 1 < (old self).pass_count() {
+    @has_tried(old self, :swap_with_next(row), row + 1)
+  } else {
+    identical(self, old self)
+  }
+
   if @selected + 1 < @pass_count() {
     @edit_and_select(:swap_with_next(@selected), "Moved", @selected + 1)
   }
 }
 
 pub fn App.reverse_selected(edit self) {
+  spec row = old @selected
+  claim if row < (old self).pass_count() {
+    @has_tried(old self, :reverse_pass(row), row)
+  } else {
+    identical(self, old self)
+  }
+
   if @selected < @pass_count() {
     @edit_and_select(:reverse_pass(@selected), "Reversed", @selected)
   }
 }
 
 pub fn App.undo(edit self) {
+  claim if (old @edits).last() is some(last) and @notice is not some(:warning(_)) {
+    last.leads(old @order.job.passes, @order.job.passes) and @edits + [last] == old @edits
+  } else {
+    identical(self, App { ..old self, notice: @notice })
+  }
+
   change = @edits.last() else {
     @notice = :info("There's nothing to undo.")
     return

@@ -61,17 +61,28 @@ pub fn Pass.paint(self) -> Gallons {
   Gallons.units((@feet() * @rate.units).ceil_div(feet_per_mile))
 }
 
+// The same line in the same paint, run from its other end.
+pub spec fn Pass.is_reverse_of(self, other: Pass) -> Bool {
+  (@name, @color, @drying_time, @rate) == (other.name, other.color, other.drying_time, other.rate)
+    and @hops.size == other.hops.size
+    and every at, hop in @hops { hop.is_reverse_of(other.hops[@hops.size - 1 - at]) }
+}
+
 pub fn Pass.reversed(self) -> Pass {
+  claim result.is_reverse_of(self)
+
   Pass { ..self, hops: @hops.reversed().map(hop => hop.reversed()) }
 }
 
+pub spec fn Job.can_paint(self, pass: Pass) -> Bool {
+  @network.is_walk(pass.hops, pass.first_corner(), pass.last_corner())
+    and rules.keeps_off_itself(pass.hops)
+    and @truck.tanks.get(pass.color) is some(full)
+    and pass.need() <= full.units
+}
+
 pub fn Job.fault_in(self, pass: Pass) -> Fault? {
-  claim if result is none {
-    @network.is_walk(pass.hops, pass.first_corner(), pass.last_corner())
-      and rules.keeps_off_itself(pass.hops)
-      and @truck.tanks.get(pass.color) is some(full)
-      and pass.need() <= full.units
-  }
+  claim (result is none) == @can_paint(pass)
 
   for at, hop in pass.hops {
     if at > 0 and pass.hops[at - 1].to != hop.from { return :has_gap }

@@ -26,3 +26,8 @@ test "a pass can't be reversed against a one-way street" {
   expect order.apply(:reverse_pass(1)) fails :bad_pass(_, :wrong_way(_))
   expect order == before
 }
+
+test "a pass that runs through its first corner can't be reversed, since it would end in wet paint" {
+  var order = Order(six_corners_job(["hook: white, B A D E B C, dry 30 min, 1 gal/mi"]))
+  expect order.apply(:reverse_pass(0)) fails :bad_pass(_, :crosses_itself)
+}

@@ -139,7 +139,11 @@ fn Shift.drive(edit self, hop: Hop) {
 }
 
 fn Shift.drive_to(edit self, to: CornerId) {
-  claim if succeeds { @corner == to and @has_only_moved(old self) }
+  claim if succeeds {
+    @corner == to and @has_only_moved(old self)
+  } else {
+    fails Refusal.no_route(_, _)
+  }
 
   trip = Trip { from: @corner, to, start: @now, speed: @job.truck.driving_speed }
   way = route.find(@job.network, @paint, trip) else fail Refusal.no_route(@corner, to)
@@ -166,8 +170,10 @@ fn Shift.stripe(edit self, pass: Pass) {
 }
 
 fn Shift.take_turn(edit self, pass: Pass) {
+  claim if fails Refusal.bad_pass(bad, _) { bad == pass and not (old @job).can_paint(pass) }
   claim if succeeds {
     identical(@job, old @job)
+      and @job.can_paint(pass)
       and rules.passes_painted(@steps) == rules.passes_painted(old @steps) + [pass]
   }
 
@@ -188,6 +194,11 @@ fn Shift.take_turn(edit self, pass: Pass) {
 }
 
 pub fn make(night: Job) -> Plan {
+  claim if fails Refusal.bad_pass(pass, _) { night.passes.has(pass) and not night.can_paint(pass) }
+  claim if succeeds {
+    every pass in night.passes { night.can_paint(pass) }
+  }
+
   claim if succeeds { rules.is_safe(night, result.steps) }
   claim if succeeds { rules.passes_painted(result.steps) == night.passes }
   claim if succeeds {
