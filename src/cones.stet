@@ -13,6 +13,12 @@ pub spec fn is_on(network: Network, street: Int, corner: CornerId) -> Bool {
   }
 }
 
+// The stripe's leg runs along the street, or goes on through one of its corners.
+pub spec fn touches(network: Network, stripe: Stripe, at: Int, street: Int) -> Bool {
+  leg = stripe.legs.get(at) else return false
+  leg.hop.street == street or (at < stripe.legs.size - 1 and is_on(network, street, leg.hop.to))
+}
+
 pub spec fn is_leg_dry_by(
   network: Network,
   stripe: Stripe,
@@ -21,9 +27,8 @@ pub spec fn is_leg_dry_by(
   time: Time?,
 ) -> Bool {
   leg = stripe.legs.get(at) else return true
-  touches =
-    leg.hop.street == street or (at < stripe.legs.size - 1 and is_on(network, street, leg.hop.to))
-  not touches or (time is some(limit) and leg.end + stripe.pass.drying_time <= limit)
+  not touches(network, stripe, at, street)
+    or (time is some(limit) and leg.end + stripe.pass.drying_time <= limit)
 }
 
 // All the night's paint along or across the street is dry by `time`. If that's none, there isn't
@@ -45,12 +50,31 @@ pub spec fn is_safe(network: Network, steps: [Step], reopenings: [Reopening]) ->
     }
 }
 
+// The pass that's named does touch the street, and dries there at that very second.
+pub spec fn is_prompt(network: Network, steps: [Step], found: Reopening) -> Bool {
+  any step in steps {
+    step.action is :paint(stripe) and step.turn == found.line.pass and any at, leg in stripe.legs {
+      touches(network, stripe, at, found.street)
+        and leg.end + stripe.pass.drying_time == found.line.dry_at
+    }
+  }
+}
+
+// The screen gives the last time in the list as "All open".
+pub spec fn ends_with_latest(reopenings: [Reopening]) -> Bool {
+  every found in reopenings {
+    found.line.dry_at <= reopenings[reopenings.size - 1].line.dry_at
+  }
+}
+
 fn corners_on(network: Network, street: StreetId) -> Set<CornerId> {
   claim every block in network.blocks {
     if block.forward.street == street {
       result.has(block.forward.from) and result.has(block.forward.to)
     }
   }
+
+  claim every corner in result { is_on(network, street, corner) }
 
   var corners = Set<CornerId>()
   for block in network.blocks {
@@ -66,7 +90,9 @@ fn corners_on(network: Network, street: StreetId) -> Set<CornerId> {
 // Returns none if no paint touches the street, so that it needs no cones.
 pub fn reopening(network: Network, steps: [Step], street: StreetId) -> Reopening? {
   claim is_dry_by(network, steps, street, result?.line.dry_at)
-  claim if result is some(answer) { answer.street == street }
+  claim if result is some(answer) {
+    answer.street == street and is_prompt(network, steps, answer)
+  }
 
   corners = corners_on(network, street)
   var last: Reopening? = none
@@ -88,7 +114,8 @@ pub fn reopening(network: Network, steps: [Step], street: StreetId) -> Reopening
 
 // Every street that paint touches, soonest first.
 pub fn schedule(network: Network, steps: [Step]) -> List<Reopening> {
-  claim is_safe(network, steps, result)
+  claim is_safe(network, steps, result) and ends_with_latest(result)
+  claim every found in result { is_prompt(network, steps, found) }
 
   var reopenings = List<Reopening>()
   for street in 0..network.streets.size {

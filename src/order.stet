@@ -36,6 +36,8 @@ pub type Order {
   claim rules.passes_painted(@plan.steps) == @job.passes
   claim rules.leaves_truck_at(@job, @plan.steps, @job.yard, @plan.end)
   claim cones.is_safe(@job.network, @plan.steps, @reopenings)
+    and cones.ends_with_latest(@reopenings)
+  claim every found in @reopenings { cones.is_prompt(@job.network, @plan.steps, found) }
   claim every pass in @job.passes { @job.can_paint(pass) }
 
 pub fn Order.new(take night: Job) -> Order {

@@ -3,7 +3,7 @@ import ./clock { Seconds, Time }
 import ./job { Color, Fault, Gallons, Job, Pass }
 import ./route { Trip }
 import ./rules
-import ./streets { CornerId, Hop }
+import ./streets { CornerId, Hop, Spot }
 import ./wet { Conflict, Leg, WetPaint }
 
 // `tank` is what the pass's tank holds as it begins.
@@ -21,7 +21,14 @@ pub type Action =
 // more turn, after the last pass. `corner` is where the truck is at `start`.
 pub data Step { action: Action, turn: Size, corner: CornerId, start: Time, end: Time }
 
-pub data Plan { steps: List<Step>, end: Time }
+pub type Plan { pub readonly steps: List<Step>, pub readonly end: Time }
+  claim are_in_turn(@steps)
+
+pub spec fn are_in_turn(steps: [Step]) -> Bool {
+  every later, step in steps {
+    every at in 0..later { steps[at].turn <= step.turn }
+  }
+}
 
 pub type Refusal = bad_pass(Pass, Fault) | no_route(CornerId, CornerId)
 
@@ -42,6 +49,8 @@ type Shift {
   claim knows_every_line(@paint, @steps)
   claim @gun == rules.color_in_gun(@steps)
   claim are_levels_right(@job, @steps, @tanks)
+  claim @turn == rules.passes_painted(@steps).size
+  claim are_in_turn(@steps) and every step in @steps { step.turn <= @turn }
 
 spec fn knows_every_line(paint: WetPaint, steps: [Step]) -> Bool {
   every step in steps {
@@ -92,11 +101,13 @@ fn Shift.next(self, take action: Action, duration: Seconds) -> Step {
 
 // Every step goes through here, and whoever adds one has to prove that it's safe.
 fn Shift.record(edit self, take step: Step) {
-  proved require step.corner == @corner and step.start == @now
+  proved require step.corner == @corner and step.start == @now and step.turn == @turn
   proved require rules.moves_legally(@job.network, step) and rules.is_done_in_full(@job, step)
   proved require rules.keeps_to_speed(@job, step)
   proved require every leg in rules.legs_of(step) { @paint.is_clear(leg, 0) }
-  proved require if step.action is :paint(stripe) { @is_ready_for(stripe.pass) }
+  proved require if step.action is :paint(stripe) {
+    @is_ready_for(stripe.pass) and @tanks.get(stripe.pass.color) == stripe.tank
+  }
 
   prove rules.crosses_nothing_wet(@steps, step)
   prove rules.may_follow(@job, @steps, step)
@@ -213,12 +224,31 @@ pub fn make(night: Job) -> Plan {
 }
 
 pub fn Plan.turn(self, turn: Size) -> [Step] {
+  claim result == @steps.filter(step => step.turn == turn)
+
   first = @steps.partition_point(step => step.turn < turn)
   @steps[first..@steps.partition_point(step => step.turn <= turn)]
 }
 
 // The lines that are on the road as a turn begins.
 pub fn Plan.paint_before(self, turn: Size) -> WetPaint {
+  claim every step in @steps {
+    if step.turn < turn and step.action is :paint(stripe) {
+      result.knows(stripe.legs, stripe.pass.drying_time)
+    }
+  }
+
+  // There's nothing else.
+  claim every spot: Spot {
+    if result.dry_at(spot) is some(time) {
+      any step in @steps {
+        step.turn < turn
+          and step.action is :paint(stripe)
+          and wet.leaves_wet(stripe.legs, stripe.pass.drying_time, spot, time)
+      }
+    }
+  }
+
   var paint = WetPaint()
   for step in @steps {
     if step.turn < turn and step.action is :paint(stripe) {

@@ -130,12 +130,22 @@ pub spec fn leaves_truck_at(night: Job, steps: [Step], corner: CornerId, time: I
   corner == corner_after(last) and time == last.end
 }
 
+// The pass's number and the tank's level, which the sheet and the screen show, are the true ones.
+pub spec fn is_labeled_right(night: Job, earlier: [Step], step: Step) -> Bool {
+  step.turn == passes_painted(earlier).size
+    and if step.action is :paint(stripe) {
+      night.truck.tanks.get(stripe.pass.color) is some(capacity)
+        and stripe.tank.units == capacity.units - used_since_refill(earlier, stripe.pass.color)
+    }
+}
+
 pub spec fn may_follow(night: Job, earlier: [Step], step: Step) -> Bool {
   leaves_truck_at(night, earlier, step.corner, step.start)
     and moves_legally(night.network, step)
     and keeps_to_speed(night, step)
     and crosses_nothing_wet(earlier, step)
     and is_done_in_full(night, step)
+    and is_labeled_right(night, earlier, step)
     and (if step.action is :paint(stripe) {
       is_ready_for(night, earlier, stripe.pass) and keeps_off_itself(stripe.pass.hops)
     })

@@ -81,6 +81,16 @@ pub spec fn WetPaint.has_all_of(self, other: WetPaint) -> Bool {
   every spot, line in other.lines { @is_wet_until(spot, line.dry_at) }
 }
 
+// One of these legs paints the spot, and is dry there at that second.
+pub spec fn leaves_wet(legs: [Leg], drying_time: Int, spot: Spot, dry_at: Int) -> Bool {
+  any at, leg in legs {
+    leg.end + drying_time == dry_at
+      and (spot == leg.hop.block() or (at < legs.size - 1 and spot == :corner(leg.hop.to)))
+  }
+}
+
+pub spec fn WetPaint.dry_at(self, spot: Spot) -> Time? { @lines.get(spot)?.dry_at }
+
 fn WetPaint.mark(edit self, spot: Spot, line: Line) {
   claim @is_wet_until(spot, line.dry_at) and @has_all_of(old self)
 
@@ -92,6 +102,11 @@ fn WetPaint.mark(edit self, spot: Spot, line: Line) {
 // legs, and stops short of the corners at its ends.
 pub fn WetPaint.add(edit self, pass: Size, legs: [Leg], drying_time: Delay) {
   claim @knows(legs, drying_time) and @has_all_of(old self)
+  claim every spot: Spot {
+    if @dry_at(spot) is some(time) {
+      (old self).dry_at(spot) == time or leaves_wet(legs, drying_time, spot, time)
+    }
+  }
 
   for at, leg in legs {
     invariant every done in 0..at {
