@@ -18,6 +18,12 @@ Refusal is Shown {
 }
 
 fn save_order(path: Path, edit state: App) {
+  claim identical(state.order, old state.order)
+  claim if succeeds { io.update returned _ and state.is_saved() }
+  claim if fails {
+    if state.is_saved() { (old state).is_saved() }
+  }
+
   text = job_file.with_order(state.saved_text, state.order.job)
   io.update(path, found => {
     contents = found else fail Refusal.job_changed
@@ -32,6 +38,10 @@ fn save_order(path: Path, edit state: App) {
 }
 
 fn write_sheet(paths: Paths, state: App) {
+  claim before io.save(path, _, _) {
+    path == paths.sheet and io.is_same_file(paths.job, paths.sheet) returned false
+  }
+
   if io.is_same_file(paths.job, paths.sheet) { fail Refusal.sheet_is_job }
   io.save(paths.sheet, sheet.text(state.order.job, state.order.plan))
 }

@@ -25,6 +25,9 @@ data Options {
 
 Options is cli.Cli { job as "JOB" }
 
+// Nothing changes a file but saving the order and writing the sheet.
+claim never uses files except [files.read, files.save_order, files.write_sheet]
+
 // How long the program has to finish after a signal such as SIGTERM.
 const time_to_stop = 5s
 
