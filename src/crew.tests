@@ -1,0 +1,218 @@
+// A model crew that follows a printed sheet. It's written from SPEC.md and NOTES.md, and sees
+// nothing of the program but the sheet's text.
+import ./towns { Pass, Town, decimal, in_seconds, is_span_of }
+
+// Paint on a block, or in a corner if `from` and `to` are the same. Passes are numbered from 1.
+pub data Paint { from: Int, to: Int, pass: Int, dry_at: Int }
+
+// `text` is what follows the verb, with its wrapped lines joined again.
+pub data Row { time: Int, verb: Text, text: Text }
+
+pub data Crew {
+  town: Town,
+  corner: Int,
+  now: Int,
+  done: Int = 0,
+  waited: Int = 0,
+  painted: List<Paint> = [],
+  used: Map<Text, Int> = Map(),
+  gun: Text? = none,
+}
+
+pub fn Crew.new(town: Town) -> Crew { Crew { town, corner: town.yard, now: town.start } }
+
+fn Paint.is_on(self, from: Int, to: Int) -> Bool {
+  (@from, @to) == (from, to) or (@to, @from) == (from, to)
+}
+
+pub fn Crew.dry_at(self, from: Int, to: Int) -> Int {
+  @painted.filter(paint => paint.is_on(from, to)).map(paint => paint.dry_at).max() else 0
+}
+
+// The first second from `ready` on when these corners can be followed without a stop.
+fn Crew.first_chance(self, corners: [Int], speed: Int, ready: Int) -> Int {
+  var start = ready, elapsed = 0
+  for at in 1..corners.size {
+    start = max(start, @dry_at(corners[at - 1], corners[at]) - elapsed)
+    elapsed += @town.seconds(corners[at - 1], corners[at], speed)
+    start = max(start, @dry_at(corners[at], corners[at]) - elapsed)
+  }
+
+  start
+}
+
+// Tries every way that visits no corner twice.
+fn Crew.soonest(self, way: [Int], to: Int, now: Int) -> Int? {
+  here = way[way.size - 1]
+  if here == to { return now }
+  @town.exits(here)
+    .filter_map(next => {
+      if way.has(next) { return none }
+      leaves = @first_chance([here, next], @town.driving, now)
+      @soonest(way + [next], to, leaves + @town.seconds(here, next, @town.driving))
+    })
+    .min()
+}
+
+// Whether the truck can get to every pass, and back to the yard.
+pub fn is_possible(town: Town) -> Bool {
+  crew = Crew(town)
+  town.passes.all(pass => pass.corners.all(corner => {
+    crew.soonest([town.yard], corner, 0) is not none
+      and crew.soonest([corner], town.yard, 0) is not none
+  }))
+}
+
+fn Crew.left_for(self, pass: Pass) -> Int {
+  @town.tanks[pass.color] - (@used.get(pass.color) else 0)
+}
+
+// With no flush, refill or wait that isn't needed.
+fn Crew.soonest_start(self, pass: Pass) -> Int? {
+  var now = @now, corner = @corner
+  if @gun is some(color) and color != pass.color { now += in_seconds(@town.flush) }
+  if @left_for(pass) < @town.paint_for(pass) {
+    now = (try @soonest([corner], @town.yard, now)) + in_seconds(@town.refill)
+    corner = @town.yard
+  }
+
+  @first_chance(pass.corners, @town.painting, try @soonest([corner], pass.corners[0], now))
+}
+
+fn Crew.move_to(edit self, next: Int, speed: Int) {
+  expect @town.exits(@corner).has(next)
+  expect @dry_at(@corner, next) <= @now
+  @now += @town.seconds(@corner, next, speed)
+  expect @dry_at(next, next) <= @now
+  @corner = next
+}
+
+// Reads "Main St east A-B-C".
+fn Crew.drive(edit self, text: Str) {
+  words = text.words().list()
+  corners = words[words.size - 1].split('-').map(name => @town.corner_named(name))
+  expect corners[0] == @corner
+  for next in corners[1..] {
+    expect @town.street_between(@corner, next) == words[..words.size - 2].join(" ")
+    @move_to(next, @town.driving)
+  }
+}
+
+fn Crew.paint(edit self, pass: Pass, text: Str) {
+  @done += 1
+  need = @town.paint_for(pass)
+  course = pass.corners.map(corner => @town.name(corner)).join("-")
+  expect text.starts_with("#{@done} {pass.name}, {pass.color}, ")
+  expect text.ends_with(" {course}, {decimal(need)} of {decimal(@left_for(pass))} gal")
+
+  expect @corner == pass.corners[0]
+  expect @gun is none or @gun == pass.color
+  expect @left_for(pass) >= need
+  @gun = pass.color
+  @used.get_or_insert(pass.color, 0) += need
+  for at in 1..pass.corners.size {
+    (from, to) = (pass.corners[at - 1], pass.corners[at])
+    @move_to(to, @town.painting)
+    paint = Paint { from, to, pass: @done, dry_at: @now + in_seconds(pass.drying) }
+    @painted.push(paint)
+    if at < pass.corners.size - 1 { @painted.push(Paint { ..paint, from: to }) }
+  }
+}
+
+// Stays put, at a row that begins "5m at C".
+fn Crew.stop(edit self, seconds: Int, text: Str) {
+  [span, "at", corner, ..] = text.words().list() else panic("{text} isn't a stop")
+  expect is_span_of(span, seconds) and corner[..corner.size - 1] == @town.name(@corner)
+  @now += seconds
+}
+
+fn read_rows(town: Town, timed_lines: Str) -> List<Row> {
+  var rows = List<Row>()
+  for line in timed_lines.lines() {
+    words = line.words().list()
+    if line.get(2) == ':' {
+      rows.push(Row { time: town.read_time(words[0]), verb: words[1], text: words[2..].join(" ") })
+    } else if line.starts_with(" ") {
+      edit text = rows[rows.size - 1].text
+      text.add(if text.ends_with("-") { line.trim() } else { " {line.trim()}" })
+    }
+  }
+
+  rows
+}
+
+fn Crew.follow_rows(edit self, rows: [Row]) {
+  var at_turn_start = copy self
+  for at, row in rows {
+    expect row.time == @now
+    match row.verb {
+      "Drive" => @drive(row.text)
+      "PAINT" => {
+        pass = @town.passes[@done]
+        expect at_turn_start.soonest_start(pass) == @now
+        @paint(pass, row.text)
+        at_turn_start = self
+      }
+      "WAIT" => {
+        seconds = rows[at + 1].time - @now
+        expect seconds > 0
+        @waited += seconds
+        @stop(seconds, row.text)
+      }
+      "FLUSH" => {
+        @gun = none
+        @stop(in_seconds(@town.flush), row.text)
+      }
+      "REFILL" => {
+        expect @corner == @town.yard
+        @used.clear()
+        @stop(in_seconds(@town.refill), row.text)
+      }
+      "Done" =>
+        expect at_turn_start.soonest([at_turn_start.corner], @town.yard, at_turn_start.now) == @now
+      else => expect row.verb == "DETOUR"
+    }
+  }
+
+  expect @done == @town.passes.size and @corner == @town.yard and rows.last()?.verb == "Done"
+}
+
+fn Crew.touches(self, paint: Paint, street: Str) -> Bool {
+  @town.blocks.any(block => {
+    is_across = paint.from == paint.to and (paint.to == block.from or paint.to == block.to)
+    block.street == street and (is_across or paint.is_on(block.from, block.to))
+  })
+}
+
+// Each street that paint touches, and the first whole minute when all of that is dry.
+pub fn Crew.reopenings(self) -> Map<Text, Int> {
+  var times = Map<Text, Int>()
+  for block in @town.blocks {
+    on_it = @painted.filter(paint => @touches(paint, block.street))
+    if on_it.map(paint => paint.dry_at).max() is some(last) {
+      times[block.street] = last.round_up(60)
+    }
+  }
+
+  times
+}
+
+// Reads lines such as "00:41  Middle, once #1 across B is dry".
+fn Crew.check_cones(self, cone_lines: Str) {
+  var listed = Map<Text, Int>()
+  for line in cone_lines.lines() {
+    (time, some(rest)) = line.cut_text("  ") else panic("{line} has no street")
+    listed[rest.cut(',').0] = @town.read_time(time)
+  }
+
+  expect listed == @reopenings()
+}
+
+// Works the whole night, and fails the test if the sheet breaks a rule or wastes any time.
+pub fn follow(town: Town, sheet: Str) -> Crew {
+  (timed_lines, some(cone_lines)) = sheet.cut_text("CONES UP\n") else panic("it has no cones")
+  var crew = Crew(town)
+  crew.follow_rows(read_rows(town, timed_lines))
+  crew.check_cones(cone_lines)
+  crew
+}

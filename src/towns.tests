@@ -1,0 +1,212 @@
+// A night's work as the tests' models see it. This shares nothing with the program, and reaches it
+// only as the text of a job file.
+
+pub type Link = two_way | forward | backward
+
+pub data Corner { name: Text, east: Int, north: Int }
+pub data Block { from: Int, to: Int, street: Text, link: Link }
+
+// In a Pass and a Town, each amount is in hundredths of the unit that the job file gives it in.
+pub data Pass { name: Text, corners: List<Int>, color: Text, rate: Int, drying: Int }
+
+pub data Town {
+  corners: List<Corner>,
+  blocks: List<Block>,
+  yard: Int,
+  start: Int,  // Seconds after midnight.
+  driving: Int,
+  painting: Int,
+  flush: Int,
+  refill: Int,
+  tanks: Map<Text, Int>,
+  passes: List<Pass> = [],
+}
+
+pub fn decimal(hundredths: Int) -> Text { "{hundredths / 100}.{(hundredths % 100).zero_pad(2)}" }
+
+pub fn rounded_up(dividend: Int, divisor: Int) -> Int { (dividend + divisor - 1) / divisor }
+
+pub fn in_seconds(hundredths_of_minutes: Int) -> Int { rounded_up(hundredths_of_minutes * 3, 5) }
+
+pub fn Town.name(self, corner: Int) -> Text { @corners[corner].name }
+
+pub fn Town.corner_named(self, name: Str) -> Int {
+  @corners.find_where(corner => corner.name == name) else panic("there's no corner {name}")
+}
+
+pub fn Town.feet(self, from: Int, to: Int) -> Int {
+  east = F64(@corners[to].east - @corners[from].east)
+  north = F64(@corners[to].north - @corners[from].north)
+  (east * east + north * north).sqrt().ceil().to_int() else panic("the town is too large")
+}
+
+// A hundredth of a mile an hour is 11 feet in 750 seconds.
+pub fn Town.seconds(self, from: Int, to: Int, speed: Int) -> Int {
+  rounded_up(@feet(from, to) * 750, speed * 11)
+}
+
+pub fn Town.paint_for(self, pass: Pass) -> Int {
+  lengths =
+    List.filled_by(pass.corners.size - 1, at => @feet(pass.corners[at], pass.corners[at + 1]))
+  rounded_up(lengths.sum() * pass.rate, 5280)
+}
+
+pub fn Town.street_between(self, from: Int, to: Int) -> Text? {
+  @blocks.first_where(
+    block => (block.from, block.to) == (from, to) or (block.to, block.from) == (from, to)
+  )?.street
+}
+
+pub fn Town.exits(self, corner: Int) -> List<Int> {
+  var found = List<Int>()
+  for block in @blocks {
+    if block.from == corner and block.link is not :backward { found.push(block.to) }
+    if block.to == corner and block.link is not :forward { found.push(block.from) }
+  }
+
+  found
+}
+
+// Each of `turns` picks the next block. A pass may end where it began, but repeats no other corner.
+pub fn Town.walk(self, first: Int, turns: [Int]) -> List<Int> {
+  var corners: List<Int> = [first]
+  for turn in turns {
+    open = @exits(corners[corners.size - 1])
+      .filter(next => not corners.has(next) or (next == first and corners.size >= 3))
+    if not open.is_empty() { corners.push(open[turn % open.size]) }
+    if corners.size > 1 and corners.last() == first { break }
+  }
+
+  corners
+}
+
+pub fn Town.job_text(self) -> Text {
+  var text = """
+    start {@start / 3600}:{(@start / 60 % 60).zero_pad(2)}
+    drive {decimal(@driving)} mph
+    paint {decimal(@painting)} mph
+    flush {decimal(@flush)} min
+    refill {decimal(@refill)} min
+
+    """
+
+  for color, capacity in @tanks { text.add("tank {color} {decimal(capacity)} gal\n") }
+  for corner in @corners {
+    text.add("corner {corner.name} {corner.east} {corner.north}\n")
+  }
+
+  text.add("yard {@name(@yard)}\n")
+  for block in @blocks {
+    link = ["-", ">", "<"][Int(block.link)]
+    text.add("street {block.street}: {@name(block.from)} {link} {@name(block.to)}\n")
+  }
+
+  for pass in @passes {
+    course = pass.corners.map(corner => @name(corner)).join(" ")
+    text.add("pass {pass.name}: {pass.color}, {course}, dry {decimal(pass.drying)} min, ")
+    text.add("{decimal(pass.rate)} gal/mi\n")
+  }
+
+  text
+}
+
+// Reads "01:02", "01:02:03" or "01:02:03+1d" as seconds since the midnight before the start.
+pub fn Town.read_time(self, text: Str) -> Int {
+  (clock, mark) = text.cut('+')
+  parts = clock.split(':').map(digits => digits.to_int() else panic("{text} isn't a time"))
+  expect parts[0] < 24 and parts[1..].all(part => part < 60)
+  of_day = parts[0] * 3600 + parts[1] * 60 + (parts.get(2) else 0)
+  days = mark else return if of_day < @start { of_day + 86_400 } else { of_day }
+  time = of_day + 86_400 * (days.strip_suffix("d")?.to_int() else panic("{text} isn't a time"))
+  expect time >= @start + 86_400
+  time
+}
+
+// Whether a span such as "4m05s" says this long. From an hour on, it's rounded up to a minute.
+pub fn is_span_of(text: Str, seconds: Int) -> Bool {
+  var total = 0, number = 0
+  for byte in text.bytes {
+    if byte.to_digit(10) is some(digit) {
+      number = number * 10 + digit
+    } else {
+      total += number * [1, 60, 3600]["smh".find(byte) else return false]
+      number = 0
+    }
+  }
+
+  total == if seconds < 3600 { seconds } else { 60 * rounded_up(seconds, 60) }
+}
+
+// A small town of round numbers, where many things happen at the very same second.
+//
+//     6 - 7 - 8      Lengths are in twelfths of a mile: one across, and two up.
+//     3 - 4 - 5      A twelfth takes 10 s to drive, and 50 s to paint.
+//     0 - 1 - 2
+pub data Grid { links: [Link; 12], yard: GridCorner }
+
+pub type GridCorner = Int where 0 <= it <= 8
+pub type Minutes = Int where 0 <= it <= 15
+
+// The makings of a pass.
+pub data Sketch {
+  first: GridCorner,
+  turns: [u8?; 4],
+  is_yellow: Bool,
+  is_double: Bool,
+  minutes: Minutes,
+}
+
+const across = [(0, 1), (1, 2), (3, 4), (4, 5), (6, 7), (7, 8)]
+const upward = [(0, 3), (3, 6), (1, 4), (4, 7), (2, 5), (5, 8)]
+
+pub fn Grid.town(self, sketches: [Sketch]) -> Town {
+  var town = Town {
+    corners: List.filled_by(9, at => Corner {
+      name: "{at}",
+      east: at % 3 * 440,
+      north: at / 3 * 880,
+    }),
+    blocks: List.filled_by(12, at => {
+      (from, to) = if at < 6 { across[at] } else { upward[at - 6] }
+      street = if at < 6 { "Row{from / 3}" } else { "Column{from % 3}" }
+      Block { from, to, street, link: @links[at] }
+    }),
+    yard: @yard,
+    start: 0,
+    driving: 3000,
+    painting: 600,
+    flush: 100,
+    refill: 200,
+    tanks: Map.of_pairs([("white", 1600), ("yellow", 1600)]),
+  }
+
+  for sketch in sketches {
+    corners = town.walk(sketch.first, sketch.turns.filter_map(turn => turn.map(n => Int(n))))
+    if corners.size < 2 { continue }
+    town.passes.push(Pass {
+      name: "p{town.passes.size}",
+      corners,
+      color: if sketch.is_yellow { "yellow" } else { "white" },
+      rate: if sketch.is_double { 2400 } else { 1200 },
+      drying: 100 * sketch.minutes,
+    })
+  }
+
+  town
+}
+
+// Many grids with random one-way streets have a pass that can't be reached. This one never does.
+pub const one_way_ring: [Link; 12] = [
+  :forward,
+  :forward,
+  :two_way,
+  :two_way,
+  :backward,
+  :backward,
+  :backward,
+  :backward,
+  :two_way,
+  :two_way,
+  :forward,
+  :forward,
+]
