@@ -126,10 +126,32 @@ fn Crew.stop(edit self, seconds: Int, text: Str) {
   @now += seconds
 }
 
+// Reads "would cross #1 on Top B-C at 00:40:00, dry 00:50:30", or "… #1 in corner B at …", and
+// returns how much too soon that would be.
+fn Crew.too_soon_by(self, text: Str) -> Int {
+  reason = text.cut_text("would cross #").1 else panic("{text} gives no reason")
+  words = reason.words().list()
+  [place, "at", reached, "dry", dry] = words.last_items(5) else panic("{text} gives no times")
+  ends = place.split('-').map(name => @town.corner_named(name))
+  (from, to) = (ends[0], ends[ends.size - 1])
+  street = @town.street_between(from, to)
+  expect words[1..words.size - 5].join(" ")
+    == if street is some(name) { "on {name}" } else { "in corner" }
+
+  (reached_at, dry_at) = (@town.read_time(reached.trim_suffix(",")), @town.read_time(dry))
+  expect @now <= reached_at < dry_at and dry_at == @dry_at(from, to)
+  expect @painted.any(paint => {
+    paint.is_on(from, to) and paint.dry_at == dry_at and "{paint.pass}" == words[0]
+  })
+
+  dry_at - reached_at
+}
+
 fn read_rows(town: Town, timed_lines: Str) -> List<Row> {
   var rows = List<Row>()
   for line in timed_lines.lines() {
     words = line.words().list()
+    if line.get(2) == ':' or line.starts_with(" ") { expect line.size <= 78 }
     if line.get(2) == ':' {
       rows.push(Row { time: town.read_time(words[0]), verb: words[1], text: words[2..].join(" ") })
     } else if line.starts_with(" ") {
@@ -155,7 +177,7 @@ fn Crew.follow_rows(edit self, rows: [Row]) {
       }
       "WAIT" => {
         seconds = rows[at + 1].time - @now
-        expect seconds > 0
+        expect seconds == @too_soon_by(row.text)
         @waited += seconds
         @stop(seconds, row.text)
       }
@@ -170,7 +192,7 @@ fn Crew.follow_rows(edit self, rows: [Row]) {
       }
       "Done" =>
         expect at_turn_start.soonest([at_turn_start.corner], @town.yard, at_turn_start.now) == @now
-      else => expect row.verb == "DETOUR"
+      else => expect row.verb == "DETOUR" and @too_soon_by(row.text) > 0
     }
   }
 
@@ -197,15 +219,26 @@ pub fn Crew.reopenings(self) -> Map<Text, Int> {
   times
 }
 
+// Reads "#1" or "#1 across B".
+pub fn Crew.is_last_to_dry(self, street: Str, line: Str) -> Bool {
+  on_it = @painted.filter(paint => @touches(paint, street))
+  on_it.any(paint => {
+    across: Text = if paint.from == paint.to { " across {@town.name(paint.to)}" } else { "" }
+    line == "#{paint.pass}{across}" and on_it.all(other => other.dry_at <= paint.dry_at)
+  })
+}
+
 // Reads lines such as "00:41  Middle, once #1 across B is dry".
 fn Crew.check_cones(self, cone_lines: Str) {
   var listed = Map<Text, Int>()
   for line in cone_lines.lines() {
     (time, some(rest)) = line.cut_text("  ") else panic("{line} has no street")
-    listed[rest.cut(',').0] = @town.read_time(time)
+    (street, some(reason)) = rest.cut_text(", once ") else panic("{line} gives no reason")
+    expect not listed.has(street) and @is_last_to_dry(street, reason.trim_suffix(" is dry"))
+    listed[street] = @town.read_time(time)
   }
 
-  expect listed == @reopenings()
+  expect listed == @reopenings() and listed.values().is_sorted()
 }
 
 // Works the whole night, and fails the test if the sheet breaks a rule or wastes any time.

@@ -24,3 +24,28 @@ test "a crew that follows the sheet breaks no rule and wastes no time" (
 test "the same, in a town with a one-way ring" (yard: GridCorner, sketches: List<Sketch>) {
   check(Grid { links: towns.one_way_ring, yard }.town(sketches))
 }
+
+test "the same, in towns with no round numbers" (seed: u64) { check(towns.random_town(seed)) }
+
+// Otherwise the test above could pass without trying them.
+test "those towns meet every kind of row, midnight, later days, wrapping and dead ends" {
+  var sheets = "", refused = 0, past_midnight = 0
+  for seed in 0..100 {
+    town = towns.random_town(u64(seed))
+    check(town)
+    if not crew.is_possible(town) {
+      refused += 1
+      continue
+    }
+
+    night = job_file.parse(town.job_text())
+    planned = plan.make(night)
+    if planned.end > 86_400 { past_midnight += 1 }
+    sheets.add(sheet.text(night, planned))
+  }
+
+  expect 0 < refused < 25 and past_midnight > 25
+  for sign in ["WAIT", "DETOUR", "FLUSH", "REFILL", "in corner", "across", "+1d", "+2d", "-\n"] {
+    expect sheets.count(sign) >= 3
+  }
+}

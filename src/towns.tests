@@ -1,5 +1,6 @@
 // A night's work as the tests' models see it. This shares nothing with the program, and reaches it
 // only as the text of a job file.
+import random { Rng }
 
 pub type Link = two_way | forward | backward
 
@@ -67,14 +68,14 @@ pub fn Town.exits(self, corner: Int) -> List<Int> {
   found
 }
 
-// Each of `turns` picks the next block. A pass may end where it began, but repeats no other corner.
+// Each of `turns` picks the next block. A pass may come back to its first corner, but to no other.
 pub fn Town.walk(self, first: Int, turns: [Int]) -> List<Int> {
   var corners: List<Int> = [first]
   for turn in turns {
+    may_return = corners.size >= 3 and not corners[1..].has(first)
     open = @exits(corners[corners.size - 1])
-      .filter(next => not corners.has(next) or (next == first and corners.size >= 3))
+      .filter(next => not corners.has(next) or (next == first and may_return))
     if not open.is_empty() { corners.push(open[turn % open.size]) }
-    if corners.size > 1 and corners.last() == first { break }
   }
 
   corners
@@ -210,3 +211,98 @@ pub const one_way_ring: [Link; 12] = [
   :forward,
   :forward,
 ]
+
+const corner_names = [
+  "A", "Mill", "GasworksGate", "WaterworksBridge", "CathedralSquare", "RoundhouseSiding", "Kiln",
+  "Q",
+]
+
+const street_names = ["Elm St", "Old Turnpike Road North", "1st Ave", "Canal"]
+const colors = ["white", "yellow", "blue"]
+
+// No three are in a line, so a block can join any two of them.
+fn random_corners(edit rng: Rng) -> List<Corner> {
+  (count, reach) = (rng.between(3, corner_names.size), [40, 900, 6000][rng.below(3)])
+  var corners = List<Corner>()
+  while corners.size < count {
+    (east, north) = (rng.between(-reach, reach), rng.between(-reach, reach))
+    offsets = corners.map(corner => (corner.east - east, corner.north - north))
+    is_clear = every at, one in offsets {
+      one != (0, 0) and offsets[..at].all(other => one.0 * other.1 != one.1 * other.0)
+    }
+
+    if is_clear {
+      corners.push(Corner { name: corner_names[corners.size], east, north })
+    }
+  }
+
+  corners
+}
+
+// A ring through all the corners, and some shortcuts. Now and then the ring has a block that runs
+// against the rest, which can cut a corner off.
+fn Town.add_random_blocks(edit self, edit rng: Rng) {
+  count = @corners.size
+  for at in 0..count + rng.below(6) {
+    (from, to) = if at < count {
+      (at, (at + 1) % count)
+    } else {
+      (rng.below(count), rng.below(count))
+    }
+
+    if from == to or @street_between(from, to) is not none { continue }
+    link: Link = match rng.below(20) {
+      0 => :backward
+      1..=6 => :forward
+      else => :two_way
+    }
+
+    @blocks.push(Block { from, to, street: street_names[rng.below(street_names.size)], link })
+  }
+}
+
+fn Town.add_random_pass(edit self, edit rng: Rng) {
+  turns = List.filled_by(rng.between(1, 7), _ => rng.below(60))
+  corners = @walk(rng.below(@corners.size), turns)
+  if corners.size < 2 { return }
+  @passes.push(Pass {
+    name: "Line {@passes.size + 1}{if rng.below(3) == 0 { " by the long wall" } else { "" }}",
+    corners,
+    color: colors[rng.below(colors.size)],
+    rate: rng.between(1, 5000),
+    drying: match rng.below(20) {
+      0..=2 => 0
+      3 => rng.below(300_000)
+      else => rng.below(4000)
+    },
+  })
+}
+
+// Enough for the color's first few passes, give or take a hundredth of a gallon.
+fn Town.random_tank(self, edit rng: Rng, color: Str) -> Int {
+  needs = @passes.filter(pass => pass.color == color).map(pass => @paint_for(pass))
+  max(needs.first_items(rng.between(1, 3)).sum() + rng.between(-1, 1), needs.max() else 1)
+}
+
+// A town with slanted blocks, long names and no round numbers. Many work past midnight, and some
+// for days.
+pub fn random_town(seed: u64) -> Town {
+  var rng = random.new(seed)
+  corners = random_corners(edit rng)
+  var town = Town {
+    yard: rng.below(corners.size),
+    corners,
+    blocks: [],
+    start: 60 * if rng.below(2) == 0 { rng.below(1440) } else { rng.between(1380, 1439) },
+    driving: rng.between(300, 4500),
+    painting: rng.between(50, 1200),
+    flush: rng.below(1000),
+    refill: rng.below(7000),
+    tanks: Map(),
+  }
+
+  town.add_random_blocks(edit rng)
+  for _ in 0..rng.below(9) { town.add_random_pass(edit rng) }
+  for color in colors { town.tanks[color] = town.random_tank(edit rng, color) }
+  town
+}
