@@ -8,12 +8,16 @@ pub data Paint { from: Int, to: Int, pass: Int, dry_at: Int }
 // `text` is what follows the verb, with its wrapped lines joined again.
 pub data Row { time: Int, verb: Text, text: Text }
 
+// Getting to a pass and painting it, or the drive home. `corners` are those that the truck visits,
+// from the one that it sets out from.
+pub data Turn { sets_out: Int, corners: List<Int>, rows: List<Row> = [], waited: Int = 0 }
+
 pub data Crew {
   town: Town,
   corner: Int,
   now: Int,
   done: Int = 0,
-  waited: Int = 0,
+  turns: List<Turn> = [],
   painted: List<Paint> = [],
   used: Map<Text, Int> = Map(),
   gun: Text? = none,
@@ -27,6 +31,13 @@ fn Paint.is_on(self, from: Int, to: Int) -> Bool {
 
 pub fn Crew.dry_at(self, from: Int, to: Int) -> Int {
   @painted.filter(paint => paint.is_on(from, to)).map(paint => paint.dry_at).max() else 0
+}
+
+// Whether there's wet paint here as the truck sets out on this turn, counted from 0.
+pub fn Crew.was_wet(self, turn: Int, from: Int, to: Int) -> Bool {
+  @painted.any(paint => {
+    paint.is_on(from, to) and paint.pass <= turn and paint.dry_at > @turns[turn].sets_out
+  })
 }
 
 // The first second from `ready` on when these corners can be followed without a stop.
@@ -85,6 +96,7 @@ fn Crew.move_to(edit self, next: Int, speed: Int) {
   @now += @town.seconds(@corner, next, speed)
   expect @dry_at(next, next) <= @now
   @corner = next
+  @turns[@turns.size - 1].corners.push(next)
 }
 
 // Reads "Main St east A-B-C".
@@ -166,6 +178,8 @@ fn read_rows(town: Town, timed_lines: Str) -> List<Row> {
 fn Crew.follow_rows(edit self, rows: [Row]) {
   var at_turn_start = copy self
   for at, row in rows {
+    if @turns.size == @done { @turns.push(Turn { sets_out: @now, corners: [@corner] }) }
+    @turns[@done].rows.push(row)
     expect row.time == @now
     match row.verb {
       "Drive" => @drive(row.text)
@@ -178,7 +192,7 @@ fn Crew.follow_rows(edit self, rows: [Row]) {
       "WAIT" => {
         seconds = rows[at + 1].time - @now
         expect seconds == @too_soon_by(row.text)
-        @waited += seconds
+        @turns[@done].waited += seconds
         @stop(seconds, row.text)
       }
       "FLUSH" => {

@@ -105,12 +105,22 @@ fn draw_wet_block(edit frame: Frame, places: [Cell], hop: Hop, is_taken: Bool) {
   }
 }
 
-// A name that would run into another corner is left out.
+// A name that would run into another corner is left out. A cell that several corners share is
+// marked if any of them is wet.
 fn draw_corners(edit frame: Frame, network: Network, places: [Cell], is_wet: fn(Size) -> Bool) {
-  var occupants = Map<Cell, Int>()
-  for place in places { occupants.increment(place) }
+  var occupants = Map<Cell, Int>(), wet_cells = Set<Cell>()
+  for corner, place in places {
+    occupants.increment(place)
+    if is_wet(corner) { wet_cells.add(place) }
+  }
+
   for corner, (column, row) in places {
-    style = if is_wet(corner) { Style { ..styles.warning, underline: true } } else { Style {} }
+    style = if wet_cells.has((column, row)) {
+      Style { ..styles.warning, underline: true }
+    } else {
+      Style {}
+    }
+
     name = network.corners[corner].name
     has_room = occupants[(column, row)] == 1
       and every offset in 1..=tui.display_width(name) { not occupants.has((column + offset, row)) }

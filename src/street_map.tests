@@ -1,5 +1,8 @@
+import ./crew { Crew }
 import ./job_file
 import ./samples
+import ./sheet
+import ./towns { Grid, GridCorner, Sketch, Town }
 
 fn drawn(running_order: Order, turn: Size, size: (Int, Int)) -> Text {
   var frame = Frame.new(size)
@@ -35,3 +38,83 @@ test "a slanted block covers the same cells in both directions" (across: i8, dow
 }
 
 expect scale([5, 5], 10) == [5, 5] and scale([-10, 0, 30], 8) == [0, 2, 8]
+
+fn cells_of(frame: Frame) -> Map<Cell, (Char, Style)> {
+  var cells = Map<Cell, (Char, Style)>()
+  for row, runs in frame.runs() {
+    for column, cell in runs.flat_map(run => run.text.char_list().map(char => (char, run.style))) {
+      cells[(column, row)] = cell
+    }
+  }
+
+  cells
+}
+
+fn is_label(char: Char) -> Bool { char is 'A'..='Z' | 'a'..='z' | '0'..='9' | '+' | '@' }
+
+// Takes the map's word for where things are, and the crew's for what's wet.
+fn check_marks(frame: Frame, places: [Cell], worked: Crew, turn: Size) {
+  cells = cells_of(frame)
+  visited = worked.turns[turn].corners
+  var on_wet_blocks = Set<Cell>()
+  for block in worked.town.blocks {
+    if not worked.was_wet(turn, block.from, block.to) { continue }
+    is_taken = any at in 1..visited.size {
+      [visited[at - 1], visited[at]].sorted() == [block.from, block.to].sorted()
+    }
+
+    // A block that the truck will take is marked at least at its ends.
+    along = cells_between(places[block.from], places[block.to])
+    for at, cell in along {
+      on_wet_blocks.add(cell)
+      if is_taken and 0 < at < along.size - 1 { continue }
+      expect cells[cell].0 == '≈' or is_label(cells[cell].0)
+    }
+  }
+
+  for cell, (char, _) in cells { expect char != '≈' or on_wet_blocks.has(cell) }
+
+  truck = (places[visited[0]].0 - 1, places[visited[0]].1)
+  expect cells[truck].0 == '@'
+  for place in places {
+    is_wet = any corner, other in places { other == place and worked.was_wet(turn, corner, corner) }
+    expect place == truck or cells[place].1.underline == is_wet
+  }
+}
+
+type Columns = Int where 20 <= it <= 70
+type Rows = Int where 1 <= it <= 16
+
+fn check_every_turn(town: Town, size: (Int, Int)) {
+  if not crew.is_possible(town) { return }
+  running_order = Order(job_file.parse(town.job_text()))
+  worked = crew.follow(town, sheet.text(running_order.job, running_order.plan))
+  for turn in 0..=town.passes.size {
+    var frame = Frame.new(size)
+    draw(edit frame, running_order, turn)
+    check_marks(frame, place_corners(running_order.job.network, frame), worked, turn)
+  }
+}
+
+test "the map marks just what's wet for a crew that follows the sheet" (
+  seed: u64,
+  columns: Columns,
+  rows: Rows,
+) {
+  check_every_turn(towns.random_town(seed), (columns, rows))
+}
+
+test "the same, where lines dry at the very second that the truck sets out" (
+  yard: GridCorner,
+  sketches: List<Sketch>,
+) {
+  check_every_turn(Grid { links: towns.one_way_ring, yard }.town(sketches), (19, 7))
+}
+
+test "a wet corner isn't hidden by a dry one that shares its cell" {
+  // On one row, B and E are both in the middle. The line runs through B, and E is drawn after it.
+  var frame = Frame.new((19, 1))
+  draw(edit frame, Order(samples.six_corners_job(["top: white, A B C, dry 30 min, 1 gal/mi"])), 1)
+  expect cells_of(frame)[(9, 0)] == ('+', Style { ..styles.warning, underline: true })
+  check_every_turn(towns.random_town(28543), (33, 1))
+}
