@@ -159,11 +159,10 @@ fn Crew.too_soon_by(self, text: Str) -> Int {
   dry_at - reached_at
 }
 
-fn read_rows(town: Town, timed_lines: Str) -> List<Row> {
+pub fn read_rows(town: Town, timed_lines: Str) -> List<Row> {
   var rows = List<Row>()
   for line in timed_lines.lines() {
     words = line.words().list()
-    if line.get(2) == ':' or line.starts_with(" ") { expect line.size <= 78 }
     if line.get(2) == ':' {
       rows.push(Row { time: town.read_time(words[0]), verb: words[1], text: words[2..].join(" ") })
     } else if line.starts_with(" ") {
@@ -255,11 +254,24 @@ fn Crew.check_cones(self, cone_lines: Str) {
   expect listed == @reopenings() and listed.values().is_sorted()
 }
 
+// Reads a line that ends "14m30s waiting, 1 flush, 2 refills".
+pub fn Crew.check_totals(self, line: Str) {
+  words = line.words().list()
+  [span, "waiting,", flushes, _, refills, _] =
+    words.last_items(6) else panic("{line} has no totals")
+  rows = @turns.flat_map(turn => turn.rows)
+  expect is_span_of(span, @turns.sum(turn => turn.waited))
+  expect flushes.to_int() == rows.count(row => row.verb == "FLUSH")
+  expect refills.to_int() == rows.count(row => row.verb == "REFILL")
+}
+
 // Works the whole night, and fails the test if the sheet breaks a rule or wastes any time.
 pub fn follow(town: Town, sheet: Str) -> Crew {
   (timed_lines, some(cone_lines)) = sheet.cut_text("CONES UP\n") else panic("it has no cones")
+  expect timed_lines.lines()[5..].all(line => line.size <= 78)  // The heading isn't wrapped.
   var crew = Crew(town)
   crew.follow_rows(read_rows(town, timed_lines))
+  crew.check_totals(timed_lines.lines()[1])
   crew.check_cones(cone_lines)
   crew
 }

@@ -29,13 +29,18 @@ table verb_style(verb: sheet.Verb) -> Style {
   :flush or :refill => styles.stop
 }
 
-// On a wide screen, the columns share the spare room instead of leaving it all to the names.
-fn Column.width_in(self, screen_width: Size) -> ui.Length {
-  if @width is :fixed(cells) and screen_width > 100 {
-    :fixed(cells * screen_width / 100)
-  } else {
-    @width
+// On a wide screen, the columns share the spare room instead of leaving it all to the names. A
+// column of times grows to fit them, since a part of one could be misread.
+fn Column.width_in(self, running_order: Order, screen_width: Size) -> ui.Length {
+  :fixed(least) = @width else return @width
+  var cells = least * max(screen_width, 100) / 100
+  if self is :drying | :start | :wet_paint {
+    for row in 0..=running_order.job.passes.size {
+      cells = max(cells, cell(running_order, row, self).0.size)
+    }
   }
+
+  :fixed(cells)
 }
 
 pub fn show(edit state: App) {
@@ -65,7 +70,11 @@ pub fn show(edit state: App) {
 fn pass_list(edit state: App, width: Size, height: Size) {
   shown = Column.all.filter(column => width >= 80 or column is not :drying | :stops)
   columns = shown.map(column => {
-    ui.TableColumn { title: column.title, width: column.width_in(width), align: column.align }
+    ui.TableColumn {
+      title: column.title,
+      width: column.width_in(state.order, width),
+      align: column.align,
+    }
   })
 
   (count, selected) = (state.pass_count() + 1, state.selected)

@@ -37,6 +37,18 @@ test "the list shows each pass, and what the truck meets on its way there" {
   expect screen_after("jj").contains("would cross #2 in corner F at 22:46:25,")
 }
 
+test "the list doesn't cut a time short" {
+  var state = App(
+    Order(samples.six_corners_job([
+      "slow: white, A B, dry 1500 min, 1 gal/mi",
+      "back: white, B A, dry 12.5 min, 1 gal/mi",
+    ])),
+    "",
+  )
+  var session = ui.Session.new((80, 24))
+  expect render(edit session, edit state).text().contains("12m30s 01:10:00+1d")
+}
+
 test "the selection follows a pass that's moved" {
   expect selection_after("JJ").starts_with("3 Main center")
   expect selection_after("jjK").starts_with("2 Main north edge")

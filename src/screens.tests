@@ -1,0 +1,236 @@
+// Presses keys in generated towns. A model foreman keeps the order that they should give, the model
+// crew works a job that's written in that order, and the screen has to agree with the crew.
+import extra/term_ui as ui
+import extra/tui
+import ./app { App }
+import ./crew { Crew, Turn }
+import ./job_file
+import ./order { Order }
+import ./sheet
+import ./street_map
+import ./towns { Pass, Town, in_seconds, is_span_of }
+import ./view
+
+table Key      | typed: Str {
+  down         | "j"
+  up           | "k"
+  later        | "J"
+  earlier      | "K"
+  reverse_pass | "r"
+  undo         | "u"
+}
+
+// `past` has the order before each edit that hasn't been undone.
+type Foreman { town: Town, selected: Int, past: List<List<Pass>> = [] }
+
+fn can_paint(town: Town, corners: [Int]) -> Bool {
+  every at in 1..corners.size {
+    town.exits(corners[at - 1]).has(corners[at]) and not corners[1..at].has(corners[at])
+  }
+}
+
+// Returns whether the key changed the order.
+fn Foreman.press(edit self, key: Key) -> Bool {
+  (before, row) = (copy @town.passes, @selected)
+  match key {
+    :down => @selected = min(row + 1, before.size)
+    :up => @selected = max(row - 1, 0)
+    :later if row + 1 < before.size => @selected += 1
+    :earlier if 0 < row < before.size => @selected -= 1
+    :reverse_pass if row < before.size and can_paint(@town, before[row].corners.reversed()) =>
+      @town.passes[row].corners.reverse()
+    :undo => @town.passes = @past.pop() else return false
+    else => {}
+  }
+
+  if key is :later | :earlier and @selected != row { @town.passes.swap(row, @selected) }
+  is_changed = @town.passes != before
+  if is_changed and key is not :undo { @past.push(before) }
+  is_changed
+}
+
+type Screen { state: App, session: ui.Session }
+
+fn Screen.after(edit self, keys: Str) -> List<Text> {
+  @session.send_keys(keys)
+  edit state = @state
+  frame = @session.render((edit provider) => with ui.View = edit provider {
+    view.show(edit state, (edit _asker, _) => {})
+  })
+
+  frame.text().lines().map(line => copy line)
+}
+
+fn printed(town: Town) -> Text {
+  opened = Order(job_file.parse(town.job_text()))
+  sheet.text(opened.job, opened.plan)
+}
+
+fn word_after(line: Str, label: Str) -> Str? { (try line.cut_text(label).1).words().first() }
+
+fn has_row(turn: Turn, verb: Str) -> Bool { turn.rows.any(row => row.verb == verb) }
+
+fn check_header(line: Str, worked: Crew, is_wide: Bool) {
+  town = worked.town
+  expect word_after(line, "Back ").map(time => town.read_time(time)) == worked.now.round_up(60)
+  expect word_after(line, "All open ").map(time => town.read_time(time))
+    == worked.reopenings().values().max()
+  if is_wide { worked.check_totals(line) }
+}
+
+// Reads what follows a pass's color, as in "west 15m 22:49:01 flush detour+wait 7m36s".
+fn check_list_row(line: Str, worked: Crew, at: Int, is_wide: Bool) {
+  (town, turn) = (worked.town, worked.turns[at])
+  pass = town.passes.get(at)
+  before: Text = if pass is some(found) { " {found.color} " } else { " Back " }
+  rest = line.trim_suffix("┃").cut_text(before).1 else panic("{line} isn't row {at + 1}")
+  if pass is some(found) {
+    words = rest.words().list()
+    start = words[if is_wide { 2 } else { 1 }]
+    expect line.words().first() == "{at + 1}" and town.read_time(start) == turn.rows.last()?.time
+    expect turn.rows.last()?.text.contains(", {words[0]} ") == true
+    if is_wide { expect is_span_of(words[1], in_seconds(found.drying)) }
+  }
+
+  expect rest.contains("flush") == (is_wide and has_row(turn, "FLUSH"))
+  expect rest.contains("refill") == (is_wide and has_row(turn, "REFILL"))
+  expect rest.contains("detour") == has_row(turn, "DETOUR")
+  expect is_span_of(word_after(rest, "wait ") else "0s", turn.waited)
+}
+
+// The inside of the panel that has this title, whose corner is the first or second on its line.
+fn panel(lines: [Text], title: Str, side: Int = 0) -> List<Text> {
+  top = lines.find_where(line => line.contains(title)) else panic("there's no panel {title}")
+  height = lines[top..].find_where(line => line.starts_with("╰")) else panic("{title} has no end")
+  left = lines[top].split_text("╭").list()[..=side].join("╭").char_count() + 1
+  right = lines[top].split_text("╮").list()[..=side].join("╮").char_count()
+  lines[top + 1..top + height].map(line => {
+    line.char_list()[left..right].map(char => "{char}").join("").trim_end()
+  })
+}
+
+// It has the turn's rows as the sheet does, or else as much as fits of those about wet paint.
+fn check_steps_panel(lines: [Text], town: Town, turn: Turn) {
+  if lines[0].is_empty() or lines[0].get(2) == ':' {
+    expect crew.read_rows(town, lines.join("\n")) == turn.rows.filter(row => row.verb != "Done")
+    return
+  }
+
+  wet_rows = turn.rows.filter(row => row.verb == "WAIT" or row.verb == "DETOUR")
+  if wet_rows.is_empty() {
+    expect lines.join("") == "No wet paint is in the way."
+    return
+  }
+
+  // Each row gets at least a line, and ends in an ellipsis if it's cut short.
+  var shown = lines.join("").replace(" ", "")
+  for row in wet_rows.first_items(lines.size) {
+    whole = (row.verb + row.text).replace(" ", "")
+    (part, rest) = if shown.starts_with(whole) {
+      shown.cut_text(whole)
+    } else {
+      shown.cut_text("…")
+    }
+
+    expect whole.starts_with(part)
+    shown = copy rest else panic("{lines} leaves out {row.text}")
+  }
+
+  expect shown.is_empty()
+}
+
+// Each line begins with a time and a street. They're the soonest to reopen, in order.
+fn check_cones(lines: [Text], worked: Crew) {
+  reopenings = worked.reopenings()
+  times = reopenings.values().sorted()
+  expect lines.count(line => not line.is_empty()) == min(times.size, lines.size)
+  for at, line in lines.first_items(times.size) {
+    (time, some(rest)) = line.cut(' ') else panic("{line} has no street")
+    street = reopenings.keys().first_where(name => rest.trim().starts_with(name.first_bytes(5)))
+      else panic("{line} names no street")
+    expect worked.town.read_time(time) == times[at] and reopenings[street] == times[at]
+  }
+}
+
+fn check_order_page(lines: [Text], worked: Crew, selected: Int, is_wide: Bool) {
+  check_header(lines[0], worked, is_wide)
+  for at in 0..worked.turns.size { check_list_row(lines[2 + at], worked, at, is_wide) }
+
+  turn = worked.turns[selected]
+  title: Text = if selected < worked.done { "Getting to #{selected + 1} " } else { "Getting back" }
+  check_steps_panel(panel(lines, title), worked.town, turn)
+  check_cones(panel(lines, "Cones up", side: 1), worked)
+
+  map_title = lines.first_where(line => line.contains("@ truck")) else panic("there's no map")
+  expect word_after(map_title, "╭").map(time => worked.town.read_time(time)) == turn.sets_out
+}
+
+// Reads "Moved. The truck is back 4m05s sooner."
+fn check_notice(line: Str, later_by: Int) {
+  if later_by == 0 {
+    expect line.ends_with(" is back at the same time.")
+  } else {
+    expect line.ends_with(if later_by > 0 { " later." } else { " sooner." })
+    expect is_span_of(word_after(line, "is back ") else "", later_by.abs())
+  }
+}
+
+// street_map.tests checks the marks. This checks that the map on the screen is the selected turn's.
+fn check_large_map(lines: [Text], running_order: Order, selected: Int, width: Int) {
+  shown = panel(lines, "@ truck")
+  var frame = tui.Frame.new((width - 2, shown.size))
+  street_map.draw(edit frame, running_order, selected)
+  expect shown.join("\n").trim_end() == frame.text().trim_end()
+}
+
+type Keys = List<Key> where it.size <= 6
+type Columns = Int where 60 <= it <= 130
+type Rows = Int where 24 <= it <= 50
+
+fn check_screens(town: Town, first_row: Int, keys: [Key], size: (Int, Int)) {
+  if not crew.is_possible(town) { return }
+  var foreman = Foreman { town, selected: first_row % (town.passes.size + 1) }
+  var worked = crew.follow(town, printed(town))
+  var screen = Screen {
+    state: App(Order(job_file.parse(town.job_text())), town.job_text()),
+    session: ui.Session.new(size),
+  }
+
+  is_wide = size.0 >= 80
+  check_order_page(screen.after("j".repeat(foreman.selected)), worked, foreman.selected, is_wide)
+  for key in keys {
+    lines = screen.after(key.typed)
+    if foreman.press(key) {
+      back_before = worked.now
+      worked = crew.follow(foreman.town, printed(foreman.town))
+      check_notice(lines[lines.size - 1], worked.now - back_before)
+    }
+
+    // view.tests says which row an undo selects.
+    if key is :undo { foreman.selected = screen.state.selected }
+    check_order_page(lines, worked, foreman.selected, is_wide)
+  }
+
+  check_large_map(screen.after("m"), screen.state.order, foreman.selected, size.0)
+  cones_page = screen.after("\t")
+  if worked.done > 0 { check_cones(cones_page[2..size.1 - 1], worked) }
+
+  sheet_page = screen.after("\t")[2..size.1 - 1].map(line => line.trim_suffix("┃").replace(" ", ""))
+  expect printed(foreman.town).replace(" ", "").replace("\n", "").starts_with(sheet_page.join(""))
+}
+
+test "whatever keys are pressed, the screen agrees with a crew that follows the sheet" (
+  seed: u64,
+  first_row: u8,
+  keys: Keys,
+  columns: Columns,
+  rows: Rows,
+) {
+  check_screens(towns.random_town(seed), first_row, keys, (columns, rows))
+}
+
+// A quick run gives the test above only a few towns.
+test "the same, for each key on a standard screen" {
+  keys: List<Key> = [:later, :reverse_pass, :up, :earlier, :undo, :down]
+  check_screens(towns.random_town(u64(each(0..20))), 1, keys, (80, 24))
+}
