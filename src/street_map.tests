@@ -111,6 +111,14 @@ test "the same, where lines dry at the very second that the truck sets out" (
   check_every_turn(Grid { links: towns.one_way_ring, yard }.town(sketches), (19, 7))
 }
 
+test "a mark stays until the very second that its paint is dry" {
+  // The truck sets out for home as it ends the second block, 50 s after the first and the corner.
+  drying = each(0, 1, 83, 84)  // These are 0, 1, 50 and 51 s.
+  var town = Grid { links: towns.one_way_ring, yard: 0 }.town([])
+  town.passes.push(towns.Pass { name: "p", corners: [0, 1, 2], color: "white", rate: 1, drying })
+  check_every_turn(town, (19, 7))
+}
+
 test "a wet corner isn't hidden by a dry one that shares its cell" {
   // On one row, B and E are both in the middle. The line runs through B, and E is drawn after it.
   var frame = Frame.new((19, 1))
