@@ -18,6 +18,7 @@ Refusal is Shown {
 }
 
 fn save_order(path: Path, edit state: App) {
+  claim never uses files except [files.read, io.update]
   claim identical(state.order, old state.order)
   claim if succeeds { io.update returned _ and state.is_saved() }
   claim if fails {
@@ -38,6 +39,7 @@ fn save_order(path: Path, edit state: App) {
 }
 
 fn write_sheet(paths: Paths, state: App) {
+  claim never uses files except [files.read, io.save]
   claim before io.save(path, _, _) {
     path == paths.sheet and io.is_same_file(paths.job, paths.sheet) returned false
   }
