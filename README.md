@@ -53,14 +53,27 @@ For any job as it was read, and after any edits, these hold of the planned steps
 
 - The truck enters no painted block, and reaches no corner that a line runs through, until that paint has had its drying time.
 - Its route is unbroken from the yard and back, and never goes the wrong way on a one-way block.
+- Each block that it covers has that block's own street and length, and takes the time that the driving or painting speed needs for it, rounded up to a second.
 - No pass begins without enough paint in its tank to finish, or with another color in the gun. Refills are at the yard, and they and flushes get their full time.
-- Every pass in the list is painted once, whole and without a stop, in the list's order and direction.
-- No street's cone time comes before all the night's paint along it and across it is dry, and no such street is left off the list.
-- Moving a pass loses none, reversing one changes no other, and a refused edit changes nothing.
+- Every pass in the list is painted once, whole and without a stop, in the list's order and direction. Each step has its pass's true number, and each pass its tank's true level.
+- A street's cone time is the very second that the last of the night's paint along it and across it is dry. No such street is left off the list, and the last in the list is the latest.
+
+These are proved too.
+
+- **The streets.** In a job that's been read, each block is as long as its corners are apart, rounded up to a foot. No two blocks join the same corners, and no two corners are in one place.
+- **Edits.** A move exchanges the selected pass with its neighbor. A reversal gives the same pass, run backward over the same blocks. Neither changes anything else in the job. An undo makes the last edit again, which puts the order back, and a refused edit leaves the order as it was.
+- **Refusals.** A pass is refused as one that can't be painted only if it really can't be, and a move is never refused for that reason.
+- **What the screen and the sheet draw on.** The steps that are looked up for a pass are all of its own, and no others. The record of paint behind the map has just the earlier passes' lines, each with the time that it's dry.
+- **Files.** Only saving the order and writing the sheet change a file. The sheet is written only after a check that it isn't the job file. A save leaves the order on the screen as it is, and one that fails never makes it count as saved.
+
+The proofs are about calls that return, so they don't rule out a panic. They stop short of text: that the job is what its file says, and that the sheet and the screen say what the plan does, are only tested. So is which key makes which edit.
 
 ## What's only tested or checked
 
-- A model crew follows the printed sheet in generated towns. That tests the rules above from the job's text to the sheet's. It also tests that travel times match the speeds, that routes are the quickest, that no wait, flush or refill is needless, that cones aren't late, and that a job is refused for want of a route only if there's none.
-- Reading the job file, the screen, the keys, the map, the reasons given for waits and detours, and saving (with a failing disk too) are tested.
+- A model crew follows the printed sheet in generated towns: a grid of round numbers, where ties are common, and towns with slanted blocks, odd rates, rows that wrap and nights that pass midnight. That tests the rules above from the job's text to the sheet's, with the rounding of cone times and the reasons given for waits, detours and cones.
+- The crew also tests that routes are the quickest, that no wait, flush or refill is needless, and that a job is refused for want of a route only if there's none.
+- After generated keys in such towns, the order, the times on each page and the wet marks on the map agree with that crew's. No move or undo is refused there, and a reversal only when NOTES.md says so. Where the map puts a corner, and the look of the screen, are tested by examples.
+- Mistakes in a job file, and a street that skips a corner, are tested by examples.
 - In generated layouts of a job file, any order is saved with only its pass lines moved, and opens again as the same order with the same sheet.
+- With a disk that fails at any call of a save, and with more edits and failures after it, the file stays whole, the next sound save works, and the order counts as saved only if the file holds it. A power cut is tested too, and so is leaving someone else's change alone.
 - Every save checks that the new text reads back as the same job.
