@@ -62,6 +62,18 @@ test "after such a failure, someone else's change still isn't overwritten" {
   expect on_disk() == theirs and not state.is_saved()
 }
 
+test "an order that the screen calls not saved doesn't count as saved" {
+  var state = open()
+  state.move_later()
+  perform(paths, edit state, :save_order)
+
+  // An editor that has had the job open all along writes the old order back.
+  Fs.files["night.job"] = copy original.bytes
+  perform(paths, edit state, :save_order)
+  expect state.notice == :warning("Not saved: the job file has changed since it was opened.")
+  expect not state.is_saved()
+}
+
 type Row = Int where 0 <= it <= 2
 type CallCount = Int where 0 <= it <= 40  // A save makes fewer than 30 calls.
 
