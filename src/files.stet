@@ -21,9 +21,7 @@ fn save_order(path: Path, edit state: App) {
   claim never uses files except [files.read, io.update]
   claim identical(state.order, old state.order)
   claim if succeeds { io.update returned _ and state.is_saved() }
-  claim if fails {
-    if state.is_saved() { (old state).is_saved() }
-  }
+  claim if fails { not state.is_saved() }
 
   text = job_file.with_order(state.saved_text, state.order.job)
   io.update(path, found => {

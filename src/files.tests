@@ -126,3 +126,35 @@ test "a save may fail at any call, and so may the next" {
   second = each(Event.save_failing_after(0), Event.save_failing_at_the_end, failing)
   check_saves([:reverse_pass(0), failing, :move_later(0), second, :undo, :undo])
 }
+
+type Meddling = changes_a_pass | removes_the_file | puts_back_the_original
+type SharedEvent = foreman(Event) | someone_else(Meddling)
+
+// Nobody knows of a change until the next save, so what the screen says is judged from then on.
+test "whoever else changes the file, an order counts as saved only if the last save worked" (
+  events: List<SharedEvent>,
+) {
+  theirs = original.replace("dry 30 min", "dry 45 min")
+  var state = open()
+  var last_saved: Job? = state.order.job
+  for event in events {
+    match event {
+      :someone_else(:changes_a_pass) => Fs.files["night.job"] = copy theirs.bytes
+      :someone_else(:puts_back_the_original) => Fs.files["night.job"] = copy original.bytes
+      :someone_else(:removes_the_file) => _ = Fs.files.swap_remove("night.job")
+      :foreman(own) => {
+        before = Fs.files.get("night.job").map(contents => contents.utf8_lossy())
+        make_happen(edit state, own)
+        if own is not :move_later(_) | :reverse_pass(_) | :undo {
+          last_saved = if state.notice is some(:info(_)) { job_file.parse(on_disk()) } else { none }
+          expect last_saved is none or last_saved == state.order.job
+        }
+
+        if before is none { expect not Fs.files.has("night.job") }
+        if before == theirs { expect on_disk() == theirs }
+      }
+    }
+
+    expect state.is_saved() == (last_saved == state.order.job)
+  }
+}
