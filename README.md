@@ -64,7 +64,7 @@ These are proved too.
 - **Edits.** A move exchanges the selected pass with its neighbor. A reversal gives the same pass, run backward over the same blocks. Neither changes anything else in the job. An undo makes the last edit again, which puts the order back, and a refused edit leaves the order as it was.
 - **Refusals.** A pass is refused as one that can't be painted only if it really can't be, and a move is never refused for that reason.
 - **What the screen and the sheet draw on.** The steps that are looked up for a pass are all of its own, and no others. The record of paint behind the map has just the earlier passes' lines, each with the time that it's dry.
-- **Files.** Only saving the order and writing the sheet change a file. The sheet is written only after a check that it isn't the job file. A save leaves the order on the screen as it is, and one that fails never makes it count as saved.
+- **Files.** Only saving the order and writing the sheet change a file. The sheet is written only after a check that it isn't the job file. A save leaves the order on the screen as it is, and afterward it counts as saved if the save worked, and not otherwise.
 
 The proofs are about calls that return, so they don't rule out a panic. They stop short of text: that the job is what its file says, and that the sheet and the screen say what the plan does, are only tested. So is which key makes which edit.
 
@@ -75,5 +75,5 @@ The proofs are about calls that return, so they don't rule out a panic. They sto
 - After generated keys in such towns, the order, the times on each page and the wet marks on the map agree with that crew's. No move or undo is refused there, and a reversal only when NOTES.md says so. Where the map puts a corner, and the look of the screen, are tested by examples.
 - Mistakes in a job file, and a street that skips a corner, are tested by examples.
 - In generated layouts of a job file, any order is saved with only its pass lines moved, and opens again as the same order with the same sheet.
-- With a disk that fails at any call of a save, and with more edits and failures after it, the file stays whole, the next sound save works, and the order counts as saved only if the file holds it. A power cut is tested too, and so is leaving someone else's change alone.
+- With a disk that fails at any call of a save, and with more edits and failures after it, the file stays whole, the next sound save works, and the order counts as saved only if the file holds it. A power cut is tested too, and so are saves among someone else's changes, which are left alone.
 - Every save checks that the new text reads back as the same job.

@@ -15,8 +15,8 @@ pub fn Page.next(self) -> Page { Page.all[(Int(self) + 1) % Page.all.size] }
 
 pub data App {
   order: Order,
-  saved_text: Text,  // What the job file held when it was opened or last saved.
-  saved_passes: List<Pass>,
+  saved_text: Text,                 // What the job file held when it was opened or last saved.
+  saved_passes: List<Pass>?,        // It's none from a save that fails until one that works.
   texts_in_doubt: List<Text> = [],  // What the saves that have failed since may have left there.
   selected: Size = 0,               // A pass, or the row below the last, which is the drive home.
   selected_street: Size = 0,
@@ -31,9 +31,9 @@ pub fn App.new(take running_order: Order, take saved_text: Text) -> App {
   App { saved_text, saved_passes: running_order.job.passes, order: running_order }
 }
 
-pub fn App.is_saved(self) -> Bool {
-  @order.job.passes == @saved_passes and @texts_in_doubt.is_empty()
-}
+pub fn App.is_saved(self) -> Bool { @saved_passes == @order.job.passes }
+
+pub fn App.mark_unsaved(edit self) { @saved_passes = none }
 
 pub fn App.mark_saved(edit self, take text: Text) {
   @saved_text = text

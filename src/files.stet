@@ -24,6 +24,7 @@ fn save_order(path: Path, edit state: App) {
   claim if fails { not state.is_saved() }
 
   text = job_file.with_order(state.saved_text, state.order.job)
+  state.mark_unsaved()
   io.update(path, found => {
     contents = found else fail Refusal.job_changed
     if not state.is_own_text(contents) and contents != text { fail Refusal.job_changed }

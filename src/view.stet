@@ -37,7 +37,7 @@ pub fn show(edit state: App, perform: fn(edit App, Request)) {
 }
 
 fn quit_dialog(edit state: App, perform: fn(edit App, Request)) {
-  ui.dialog("quit", "The order has changed", () => {
+  ui.dialog("quit", "The order isn't saved", () => {
     if ui.is_pressed(:char('s'), help: "save and quit") {
       state.is_confirming_quit = false
       perform(edit state, :save_order)

@@ -91,9 +91,9 @@ test "the order can't be edited while it's out of sight" {
 
 test "q asks first if the order has changed" {
   expect screen_after("J").starts_with("*Old Town")
-  expect screen_after("Jq").contains("The order has changed")
-  expect not screen_after("Jq\x1b").contains("The order has changed")
-  expect not screen_after("JKq").contains("The order has changed")
+  expect screen_after("Jq").contains("The order isn't saved")
+  expect not screen_after("Jq\x1b").contains("The order isn't saved")
+  expect not screen_after("JKq").contains("The order isn't saved")
 }
 
 test "no keys lose a pass on any screen, and u undoes them all" (
