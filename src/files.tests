@@ -1,6 +1,7 @@
 // Saves on a disk that fails at any call, while the foreman goes on editing.
 import sim
 import system { FakeDisk, FakeLog }
+import tasks
 import ./job { Job }
 import ./order { Order }
 import ./samples
@@ -72,6 +73,28 @@ test "an order that the screen calls not saved doesn't count as saved" {
   perform(paths, edit state, :save_order)
   expect state.notice == :warning("Not saved: the job file has changed since it was opened.")
   expect not state.is_saved()
+}
+
+test "a save doesn't freeze the screen behind another run that's stuck in its own save" {
+  run_as_written()
+  var state = open()
+  state.move_later()
+  _ = tasks.all(
+    () => {
+      _ = tasks.sleep(1s)
+      began = Clock.monotonic()
+      perform(paths, edit state, :save_order)
+      expect Clock.monotonic() - began < 10s
+      expect state.notice is some(:warning(_)) and not state.is_saved()
+    },
+    () => io.update("night.job", _ => {
+      _ = tasks.sleep(1h)
+      copy original.bytes
+    }),
+  )
+
+  perform(paths, edit state, :save_order)
+  expect state.is_saved() and job_file.parse(on_disk()) == state.order.job
 }
 
 type Row = Int where 0 <= it <= 2
