@@ -30,6 +30,7 @@ None.
 - A pass whose corner, block or tank is nowhere in the file is refused with its line number. Any line that's miswritten is reported first, since it may be the one that the pass needs.
 - Reversing a pass is refused if it would then go against a one-way block, or end in a corner that it has just run through. Moving one is never refused.
 - Saving leaves line endings and a byte-order mark where they are. It's refused if the file has changed since it was opened or last saved, except by the program's own failed saves.
+- A save waits up to 3 seconds for another run that's saving the same job, and then fails.
 - After a save that fails or is refused, the file may hold any order. So until a save succeeds, the order counts as unsaved, even if the edits are undone or there were none.
 - `w` replaces the last sheet without asking, but never the job file.
 - An order that isn't saved is printed when the program ends.

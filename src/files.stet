@@ -6,6 +6,9 @@ import ./sheet
 
 pub data Paths { job: Path, sheet: Path }
 
+// No key works during a save, not even Ctrl-C.
+const wait_for_other_saves = 3s
+
 type Refusal = job_changed | sheet_is_job
 
 Refusal is Shown {
@@ -25,7 +28,7 @@ fn save_order(path: Path, edit state: App) {
 
   text = job_file.with_order(state.saved_text, state.order.job)
   state.mark_unsaved()
-  io.update(path, found => {
+  io.update(path, wait: wait_for_other_saves, found => {
     contents = found else fail Refusal.job_changed
     if not state.is_own_text(contents) and contents != text { fail Refusal.job_changed }
     copy text.bytes
