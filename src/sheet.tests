@@ -1,3 +1,4 @@
+import ./job_file
 import ./samples
 
 test "a sheet has every kind of step, and then the cones" {
@@ -46,4 +47,16 @@ test "a detour says what it avoids" {
   expect text(night, plan.make(night)).contains(
     "00:10:00  DETOUR  would cross #1 on Top A-B at 00:10:00, dry 00:40:00\n00:10:00  Drive   Middle south B-E\n"
   )
+}
+
+test "a course of numbered corners wraps between them" {
+  names = List.filled_by(25, at => "{at + 1}")
+  night = job_file.parse(
+    samples.six_corners
+      + names.map(name => "\ncorner {name} -{name}00 0").join("")
+      + "\nstreet Bottom: D - {names.join(" - ")}"
+      + "\npass Long edge: white, {names.join(" ")}, dry 1 min, 10 gal/mi"
+  )
+  expect text(night, plan.make(night))
+    .contains("west 1-2-3-4-5-6-7-8-9-10-11-12-13-14-\n                  15-16-17-")
 }
