@@ -183,6 +183,21 @@ fn check_large_map(lines: [Text], running_order: Order, selected: Int, width: In
   expect shown.join("\n").trim_end() == frame.text().trim_end()
 }
 
+// However narrow the page is, its rows read as the sheet's do. The last may run off the screen.
+fn check_sheet_page(lines: [Text], worked: Crew) {
+  town = worked.town
+  page = lines.map(line => line.trim_suffix("┃").trim_end()).join("\n")
+  whole = printed(town)
+  expect whole
+    .replace(" ", "")
+    .replace("\n", "")
+    .starts_with(page.replace(" ", "").replace("\n", ""))
+
+  rows = crew.read_rows(town, page.cut_text("CONES UP").0)
+  whole_rows = rows.size - 1
+  expect rows[..whole_rows] == worked.turns.flat_map(turn => turn.rows)[..whole_rows]
+}
+
 type Keys = List<Key> where it.size <= 6
 type Columns = Int where 60 <= it <= 130
 type Rows = Int where 24 <= it <= 50
@@ -215,8 +230,7 @@ fn check_screens(town: Town, first_row: Int, keys: [Key], size: (Int, Int)) {
   cones_page = screen.after("\t")
   if worked.done > 0 { check_cones(cones_page[2..size.1 - 1], worked) }
 
-  sheet_page = screen.after("\t")[2..size.1 - 1].map(line => line.trim_suffix("┃").replace(" ", ""))
-  expect printed(foreman.town).replace(" ", "").replace("\n", "").starts_with(sheet_page.join(""))
+  check_sheet_page(screen.after("\t")[2..size.1 - 1], worked)
 }
 
 test "whatever keys are pressed, the screen agrees with a crew that follows the sheet" (
@@ -230,7 +244,7 @@ test "whatever keys are pressed, the screen agrees with a crew that follows the 
 }
 
 // A quick run gives the test above only a few towns.
-test "the same, for each key on a standard screen" {
+test "the same, for each key on a standard screen and a narrow one" {
   keys: List<Key> = [:later, :reverse_pass, :up, :earlier, :undo, :down]
-  check_screens(towns.random_town(u64(each(0..20))), 1, keys, (80, 24))
+  check_screens(towns.random_town(u64(each(0..20))), 1, keys, (each(80, 60), 24))
 }

@@ -217,12 +217,18 @@ const corner_names = [
   "Q",
 ]
 
+// Prose wouldn't wrap between these, and would wrap inside some.
+const numbered_names = [
+  "1", "12", "4125007731", "30017742Gate", "5thAndWaterworks", "2ndAve/KilnLane", "8thAndCathedral",
+  "112",
+]
+
 const street_names = ["Elm St", "Old Turnpike Road North", "1st Ave", "Canal"]
 const colors = ["white", "yellow", "blue"]
 
 // No three are in a line, so a block can join any two of them.
-fn random_corners(edit rng: Rng) -> List<Corner> {
-  (count, reach) = (rng.between(3, corner_names.size), [40, 900, 6000][rng.below(3)])
+fn random_corners(edit rng: Rng, names: [Str]) -> List<Corner> {
+  (count, reach) = (rng.between(3, names.size), [40, 900, 6000][rng.below(3)])
   var corners = List<Corner>()
   while corners.size < count {
     (east, north) = (rng.between(-reach, reach), rng.between(-reach, reach))
@@ -232,7 +238,7 @@ fn random_corners(edit rng: Rng) -> List<Corner> {
     }
 
     if is_clear {
-      corners.push(Corner { name: corner_names[corners.size], east, north })
+      corners.push(Corner { name: names[corners.size], east, north })
     }
   }
 
@@ -288,7 +294,7 @@ fn Town.random_tank(self, edit rng: Rng, color: Str) -> Int {
 // for days.
 pub fn random_town(seed: u64) -> Town {
   var rng = random.new(seed)
-  corners = random_corners(edit rng)
+  corners = random_corners(edit rng, if seed % 2 == 0 { numbered_names } else { corner_names })
   var town = Town {
     yard: rng.below(corners.size),
     corners,
