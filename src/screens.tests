@@ -193,7 +193,8 @@ fn check_sheet_page(lines: [Text], worked: Crew) {
     .replace("\n", "")
     .starts_with(page.replace(" ", "").replace("\n", ""))
 
-  rows = crew.read_rows(town, page.cut_text("CONES UP").0)
+  below_heading = page.cut_text("\n\n").1 else panic("the page has only a heading")
+  rows = crew.read_rows(town, below_heading.cut_text("CONES UP").0)
   whole_rows = rows.size - 1
   expect rows[..whole_rows] == worked.turns.flat_map(turn => turn.rows)[..whole_rows]
 }

@@ -21,14 +21,30 @@ pub table Verb | word: Str {
 // On the sheet, each part begins a new line.
 pub data Row { start: Time, verb: Verb, parts: List<Text> }
 
+// Breaks only after a space or a hyphen, since a part of a corner's name could be another corner's.
+fn wrap(text: Str, width: Int) -> List<Text> {
+  var lines = List<Text>(), line = ""
+  marked = text.replace(" ", " \n").replace("-", "-\n")
+  for piece in marked.split('\n') {
+    longer = line + piece
+    if not line.is_blank() and tui.display_width(longer.trim_end()) > width {
+      lines.push(line.trim_end())
+      line = piece.trim_start()
+    } else {
+      line = longer
+    }
+  }
+
+  if not line.is_blank() { lines.push(line.trim_end()) }
+  lines
+}
+
 // Later lines are indented, so that a time in the text can't be taken for a step's.
 pub fn Row.lines(self, night: Job, width: Size) -> List<Text> {
   margin = "{clock.to_the_second(@start, night.start)}  {@verb.word.pad_end(6)}  "
   var lines = List<Text>()
-  room = max(width - margin.size, 1)
-  for at, runs in @parts.flat_map(part => tui.wrap([tui.Run { text: part }], room)) {
-    content = runs.map(run => run.text).join("")
-    lines.push("{if at == 0 { margin } else { " ".repeat(margin.size) }}{content.trim_end()}")
+  for at, content in @parts.flat_map(part => wrap(part, width - margin.size)) {
+    lines.push("{if at == 0 { margin } else { " ".repeat(margin.size) }}{content}")
   }
 
   lines
@@ -75,7 +91,7 @@ pub fn rows(night: Job, steps: [Step]) -> List<Row> {
   found
 }
 
-pub fn text(night: Job, planned: Plan) -> Text {
+pub fn text(night: Job, planned: Plan, width: Size = page_width) -> Text {
   truck = night.truck
   driving = truck.driving_speed.text().without_trailing_zeros()
   painting = truck.painting_speed.text().without_trailing_zeros()
@@ -92,7 +108,7 @@ pub fn text(night: Job, planned: Plan) -> Text {
   for turn in 0..=night.passes.size {
     page.add("\n")
     for row in rows(night, planned.turn(turn)) {
-      for line in row.lines(night, page_width) { page.add("{line}\n") }
+      for line in row.lines(night, min(width, page_width)) { page.add("{line}\n") }
     }
   }
 

@@ -72,10 +72,13 @@ fn header(state: App, width: Size) {
 }
 
 fn sheet_page(state: App) {
-  text = sheet.text(state.order.job, state.order.plan)
-  lines = text.lines()
   ui.separator()
-  ui.scroll_list("sheet", lines.size, at => ui.text(lines[at]))
+  ui.with_size((width, _) => {
+    // The last column is for the scroll bar.
+    text = sheet.text(state.order.job, state.order.plan, width: max(width - 1, 0))
+    lines = text.lines()
+    ui.scroll_list("sheet", lines.size, at => ui.text(lines[at]))
+  })
 }
 
 fn key_hints(page: app.Page) -> List<(Str, Str)> {
