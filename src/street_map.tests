@@ -28,6 +28,11 @@ test "names that don't fit are left out" {
   expect drawn(Order(job_file.parse(samples.old_town)), 0, (19, 5)).lines()[4].starts_with("@+═▷═I")
 }
 
+test "a name isn't cut short at the map's edge" {
+  text = "{samples.six_corners}\ncorner Annex 10550 9000\nstreet East: C - Annex"
+  expect drawn(Order(job_file.parse(text)), 0, (19, 5)).lines()[0].trim() == "+"
+}
+
 test "any turn can be drawn at any size" (columns: u8, rows: u8, turn: u8) {
   _ = drawn(Order(job_file.parse(samples.old_town)), turn % 10, (columns, rows))
 }
