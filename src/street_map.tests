@@ -87,6 +87,17 @@ fn check_marks(frame: Frame, places: [Cell], worked: Crew, turn: Size) {
   }
 }
 
+// Each corner shows its whole name or none of it, unless the truck's mark covers it.
+fn check_names(frame: Frame, places: [Cell], town: Town) {
+  cells = cells_of(frame)
+  for corner, (column, row) in places {
+    if cells[(column, row)].0 is '+' | '@' { continue }
+    for offset, char in town.name(corner).char_list() {
+      expect cells.get((column + offset, row))?.0 == char
+    }
+  }
+}
+
 type Columns = Int where 20 <= it <= 70
 type Rows = Int where 1 <= it <= 16
 
@@ -97,7 +108,9 @@ fn check_every_turn(town: Town, size: (Int, Int)) {
   for turn in 0..=town.passes.size {
     var frame = Frame.new(size)
     draw(edit frame, running_order, turn)
-    check_marks(frame, place_corners(running_order.job.network, frame), worked, turn)
+    places = place_corners(running_order.job.network, frame)
+    check_marks(frame, places, worked, turn)
+    check_names(frame, places, town)
   }
 }
 
