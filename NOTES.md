@@ -24,7 +24,7 @@ None.
 - A block starts to dry when the truck has painted to its end. It may be crossed at the very second that it's dry.
 - The truck waits only at corners, and can turn around at any of them in no time. Cones don't stop it.
 - A block's length is rounded up to a foot and its travel to a second, a pass's paint to a hundredth of a gallon, and cone times to a minute. A duration of an hour or more is shown rounded up to a minute.
-- The map shows what's wet as the truck sets out for the selected pass. Corners that share a cell are marked wet if any of them is.
+- The map shows what's wet as the truck sets out for the selected pass. Corners that share a cell are marked wet if any of them is. A corner whose name doesn't fit is shown as `+`.
 - A time that's 24 hours or more after the start has a mark such as `+2d`, for two dates after the start's. Changes to daylight saving time are ignored.
 - A job doesn't open if a pass goes the wrong way, crosses itself, outlasts a full tank, can't be reached or would strand the truck. Nor does it if two corners are in one place, or a street runs exactly through a corner that it doesn't list.
 - A pass whose corner, block or tank is nowhere in the file is refused with its line number. Any line that's miswritten is reported first, since it may be the one that the pass needs.

@@ -105,8 +105,8 @@ fn draw_wet_block(edit frame: Frame, places: [Cell], hop: Hop, is_taken: Bool) {
   }
 }
 
-// A name that would run into another corner is left out. A cell that several corners share is
-// marked if any of them is wet.
+// A name that would run into another corner, or off the edge, is left out. A cell that several
+// corners share is marked if any of them is wet.
 fn draw_corners(edit frame: Frame, network: Network, places: [Cell], is_wet: fn(Size) -> Bool) {
   var occupants = Map<Cell, Int>(), wet_cells = Set<Cell>()
   for corner, place in places {
@@ -122,8 +122,10 @@ fn draw_corners(edit frame: Frame, network: Network, places: [Cell], is_wet: fn(
     }
 
     name = network.corners[corner].name
+    width = tui.display_width(name)
     has_room = occupants[(column, row)] == 1
-      and every offset in 1..=tui.display_width(name) { not occupants.has((column + offset, row)) }
+      and column + width <= frame.columns
+      and every offset in 1..=width { not occupants.has((column + offset, row)) }
     frame.put(column, row, if has_room { name } else { "+" }, style)
   }
 }
