@@ -1,3 +1,4 @@
+import ./job_file
 import ./samples
 
 // Each street with the minute that it reopens, and the corner where a crossing line holds it.
@@ -40,4 +41,17 @@ test "a dry street stays closed for a line that will cross it later" {
 
 test "a pass that turns a corner closes both streets" {
   expect outline(["one: white, A D E, dry 5 min, 1 gal/mi"]) == "West 15, Bottom 25"
+}
+
+test "a street in two pieces has one cone time, even if its name is typed another way" {
+  typed = each("West  End", "West \tEnd", "west end")
+  night = job_file.parse(
+    samples.six_corners_text([
+      "fast: white, A D, dry 1 min, 1 gal/mi",
+      "slow: white, D G, dry 30 min, 1 gal/mi",
+    ]).replace("West:", "West End:") + "\ncorner G 0 -5280\nstreet {typed}: D - G"
+  )
+  expect schedule(night.network, plan.make(night).steps)
+      .map(found => "{night.network.streets[found.street]} {found.line.dry_at / 60}")
+    == ["West End 50"]
 }
