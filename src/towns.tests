@@ -81,6 +81,18 @@ pub fn Town.walk(self, first: Int, turns: [Int]) -> List<Int> {
   corners
 }
 
+// A street's later lines may type its name with other capitals or spacing.
+fn Town.street_as_typed(self, at: Size) -> Text {
+  street = @blocks[at].street
+  if not @blocks[..at].any(earlier => earlier.street == street) { return street }
+  match at % 4 {
+    0 => street
+    1 => street.lower_ascii()
+    2 => street.replace(" ", "  ")
+    else => street.upper_ascii().replace(" ", "\t ")
+  }
+}
+
 pub fn Town.job_text(self) -> Text {
   var text = """
     start {@start / 3600}:{(@start / 60 % 60).zero_pad(2)}
@@ -97,9 +109,9 @@ pub fn Town.job_text(self) -> Text {
   }
 
   text.add("yard {@name(@yard)}\n")
-  for block in @blocks {
+  for at, block in @blocks {
     link = ["-", ">", "<"][Int(block.link)]
-    text.add("street {block.street}: {@name(block.from)} {link} {@name(block.to)}\n")
+    text.add("street {@street_as_typed(at)}: {@name(block.from)} {link} {@name(block.to)}\n")
   }
 
   for pass in @passes {
