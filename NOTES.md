@@ -16,6 +16,7 @@ None.
 ## Other rules
 - A wet line closes its whole block, in both directions, and every corner that it runs through. It stops short of its first and last corners, so those stay open.
 - The truck goes around wet paint or waits for it, whichever gets it there sooner. On a tie it waits.
+- Street lines whose names differ only in capitals or spacing are pieces of one street, which has one cone time and is named as on the first.
 - A line across a street keeps that street coned, even after the street's own lines are dry.
 - Each color has a tank, and they share one gun.
 - The truck starts with full tanks and a clean gun. There's no flush before the first pass or after the last, and a flush uses no paint.

@@ -1,5 +1,6 @@
 // Reads a job from the text that the foreman writes, and saves its order there. README.md describes
 // the format.
+import unicode
 import ./clock { Time }
 import ./job { Color, Delay, Gallons, GallonsPerMile, Job, Mph, Pass, Truck }
 import ./streets { Block, Coordinate, Corner, CornerId, Hop, Network }
@@ -111,6 +112,9 @@ fn Draft.add_corner(edit self, text: Str) {
   @network.corners.push(corner)
 }
 
+// Names that differ only in capitals or spacing are one street's, and share its cone time.
+fn street_key(name: Str) -> Text { unicode.name_key(name.words().list().join(" ")) }
+
 // A street that's in several pieces has a line for each.
 fn Draft.add_street(edit self, text: Str) {
   wrong = expected("street Main St: A - B > C")
@@ -118,7 +122,8 @@ fn Draft.add_street(edit self, text: Str) {
   words = course.words().list()
   if words.size < 3 or words.size % 2 == 0 { fail wrong }
 
-  street = @network.streets.find_where(known => known == name) else @network.streets.size
+  key = street_key(name)
+  street = @network.streets.find_where(known => street_key(known) == key) else @network.streets.size
   if street == @network.streets.size { @network.streets.push(name) }
 
   for at in 1..words.size by 2 {
