@@ -45,3 +45,11 @@ test "a pass has to fit in a full tank of its color" {
   expect triangle(3.03).fault_in(pass_along([0, 1])) == :outlasts_tank(3.03)
   expect triangle(50).fault_in(Pass { ..pass_along([0, 1]), color: "blue" }) == :no_tank
 }
+
+test "a pass of any length, at the highest rate, is refused for its paint" {
+  // Each block is as long as a job file allows.
+  hops = List.filled_by(500, at => Hop { ..hop(at, at + 1), feet: 282_842_713 })
+  network = Network { blocks: hops.map(forward => streets.Block { forward, is_one_way: false }) }
+  pass = Pass { ..pass_along([0, 1]), hops, rate: 1_000_000 }
+  expect Job { ..triangle(50), network }.fault_in(pass) == :outlasts_tank(50)
+}
