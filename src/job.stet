@@ -58,7 +58,9 @@ pub fn Pass.paint(self) -> Gallons {
   // It never runs out before the last foot.
   claim result.units * 5280 >= @hops.sum(hop => Int(hop.feet)) * @rate.units
 
-  Gallons.units((@feet() * @rate.units).ceil_div(feet_per_mile))
+  hundredths = @feet().mul_div(@rate.units, feet_per_mile, :ceiling)
+    else panic("a pass is shorter than 90 billion miles")
+  Gallons.units(hundredths)
 }
 
 // The same line in the same paint, run from its other end.
