@@ -55,9 +55,10 @@ test "a job that can't be planned is refused, with the reason" {
   (pass, message) = each(
     ("a: white, A C, dry 1 min, 1 gal/mi", "line 21 of the job: no block joins A and C"),
     ("a: white, F E, dry 1 min, 1 gal/mi", "a would go the wrong way on Bottom F-E"),
+    ("a: white, A B A, dry 1 min, 1 gal/mi", "a would run into its own line, so split it in two"),
     (
-      "a: white, A B A, dry 1 min, 1 gal/mi",
-      "a would run into its own wet line, so split it in two",
+      "a: white, C B E D A B, dry 1 min, 1 gal/mi",
+      "a would run into its own line, so split it in two",
     ),
     (
       "a: white, A B, dry 1 min, 31 gal/mi",
