@@ -29,7 +29,7 @@ None.
 - A time that's 24 hours or more after the start has a mark such as `+2d`, for two dates after the start's. Changes to daylight saving time are ignored.
 - A job doesn't open if a pass goes the wrong way, crosses itself, outlasts a full tank, can't be reached or would strand the truck. Nor does it if two corners are in one place, or a street runs exactly through a corner that it doesn't list.
 - A pass whose corner, block or tank is nowhere in the file is refused with its line number. Any line that's miswritten is reported first, since it may be the one that the pass needs.
-- Reversing a pass is refused if it would then go against a one-way block, or end in a corner that it has just run through. Moving one is never refused.
+- Reversing a pass is refused if it would then go against a one-way block, or end in a corner that it has run through, wet or dry. Moving one is never refused.
 - Saving leaves line endings and a byte-order mark where they are. It's refused if the file has changed since it was opened or last saved, except by the program's own failed saves.
 - A save waits up to 3 seconds for another run that's saving the same job, and then fails.
 - After a save that fails or is refused, the file may hold any order. So until a save succeeds, the order counts as unsaved, even if the edits are undone or there were none.

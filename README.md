@@ -62,7 +62,7 @@ These are proved too.
 
 - **The streets.** In a job that's been read, each block is as long as its corners are apart, rounded up to a foot. No two blocks join the same corners, and no two corners are in one place.
 - **Edits.** A move exchanges the selected pass with its neighbor. A reversal gives the same pass, run backward over the same blocks. Neither changes anything else in the job. An undo makes the last edit again, which puts the order back, and a refused edit leaves the order as it was.
-- **Refusals.** A pass is refused as one that can't be painted only if it really can't be, and a move is never refused for that reason.
+- **Refusals.** A pass is refused as one that can't be painted only if it goes the wrong way, needs more than a full tank, or comes back to its own line, which needn't still be wet. A move is never refused for that reason.
 - **What the screen and the sheet draw on.** The steps that are looked up for a pass are all of its own, and no others. The record of paint behind the map has just the earlier passes' lines, each with the time that it's dry.
 - **Files.** Only saving the order and writing the sheet change a file. The sheet is written only after a check that it isn't the job file. A save leaves the order on the screen as it is, and afterward it counts as saved if the save worked, and not otherwise.
 

@@ -27,7 +27,7 @@ test "a pass can't be reversed against a one-way street" {
   expect order == before
 }
 
-test "a pass that runs through its first corner can't be reversed, since it would end in wet paint" {
+test "a pass that runs through its first corner can't be reversed, since it would end on its line" {
   var order = Order(six_corners_job(["hook: white, B A D E B C, dry 30 min, 1 gal/mi"]))
   expect order.apply(:reverse_pass(0)) fails :bad_pass(_, :crosses_itself)
 }

@@ -59,7 +59,7 @@ fn fault(network: Network, pass: Pass, reason: job.Fault) -> Text {
   match reason {
     :has_gap => "skips a block"
     :wrong_way(hop) => "would go the wrong way on {block(network, hop.from, hop.to)}"
-    :crosses_itself => "would run into its own wet line, so split it in two"
+    :crosses_itself => "would run into its own line, so split it in two"
     :no_tank => "needs a {pass.color} tank"
     :outlasts_tank(capacity) =>
       "needs {pass.paint()} gal and the tank holds {capacity}, so split it up"
