@@ -99,11 +99,24 @@ fn Crew.move_to(edit self, next: Int, speed: Int) {
   @turns[@turns.size - 1].corners.push(next)
 }
 
+// Whether the last corner lies that way from the first, more than it does any other.
+fn Crew.is_heading(self, word: Str, corners: [Int]) -> Bool {
+  (from, to) = (@town.corners[corners[0]], @town.corners[corners[corners.size - 1]])
+  if from == to { return word == "loop" }
+  gains = Map<Text, Int>.of_pairs([
+    ("east", to.east - from.east),
+    ("west", from.east - to.east),
+    ("north", to.north - from.north),
+    ("south", from.north - to.north),
+  ])
+  gains.get(word) == gains.values().max()
+}
+
 // Reads "Main St east A-B-C".
 fn Crew.drive(edit self, text: Str) {
   words = text.words().list()
   corners = words[words.size - 1].split('-').map(name => @town.corner_named(name))
-  expect corners[0] == @corner
+  expect corners[0] == @corner and @is_heading(words[words.size - 2], corners)
   for next in corners[1..] {
     expect @town.street_between(@corner, next) == words[..words.size - 2].join(" ")
     @move_to(next, @town.driving)
@@ -115,6 +128,7 @@ fn Crew.paint(edit self, pass: Pass, text: Str) {
   need = @town.paint_for(pass)
   course = pass.corners.map(corner => @town.name(corner)).join("-")
   expect text.starts_with("#{@done} {pass.name}, {pass.color}, ")
+  expect @is_heading(text.words().list().last_items(6)[0], pass.corners)
   expect text.ends_with(" {course}, {decimal(need)} of {decimal(@left_for(pass))} gal")
 
   expect @corner == pass.corners[0]
@@ -195,7 +209,7 @@ fn Crew.follow_rows(edit self, rows: [Row]) {
         @stop(seconds, row.text)
       }
       "FLUSH" => {
-        @gun = none
+        @gun = row.text.cut_text(", and change to ").1 else panic("{row.text} names no color")
         @stop(in_seconds(@town.flush), row.text)
       }
       "REFILL" => {
