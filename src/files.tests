@@ -63,6 +63,18 @@ test "after such a failure, someone else's change still isn't overwritten" {
   expect on_disk() == theirs and not state.is_saved()
 }
 
+test "once a save has worked, a failed save's text would be someone else's change" {
+  var state = open()
+  state.reverse_selected()
+  fail_at_the_very_end(edit state)
+  theirs = on_disk()
+  state.move_later()
+  perform(paths, edit state, :save_order)
+  Fs.files["night.job"] = copy theirs.bytes
+  perform(paths, edit state, :save_order)
+  expect on_disk() == theirs and not state.is_saved()
+}
+
 test "an order that the screen calls not saved doesn't count as saved" {
   var state = open()
   state.move_later()

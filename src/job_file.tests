@@ -83,6 +83,27 @@ test "a street can't skip a corner that it runs through, but may bridge a block"
   expect parse("{six_corners}\nstreet Bridge: A - F").network.blocks.size == 8
 }
 
+// Each street meets the grid of hundreds only at whole sixths of its length.
+test "a street in any direction can't skip a corner, and may pass beside or stop short of one" {
+  (east, north) = each((6, 0), (0, 6), (6, 6), (-6, 6), (6, -3), (-2, -6))
+  (x, y) = (each(-7..=7), each(-7..=7))
+  if (x, y) == (0, 0) or (x, y) == (east, north) { return }
+
+  text = """
+    {six_corners}
+    corner P -9000 -9000
+    corner Q {100 * east - 9000} {100 * north - 9000}
+    corner R {100 * x - 9000} {100 * y - 9000}
+    street Lane: P - Q
+    """
+  is_on_it = any sixths in 1..6 { (east * sixths, north * sixths) == (6 * x, 6 * y) }
+  if is_on_it {
+    expect parse(text) fails Mistake { message: "Lane has to list R, which is between P and Q", .. }
+  } else {
+    expect parse(text).network.blocks.size == 8
+  }
+}
+
 test "two passes can't share a name" {
   pass = "a: white, A B, dry 1 min, 1 gal/mi"
   expect samples.six_corners_job([pass, pass]) fails Mistake {
