@@ -1,7 +1,10 @@
 # Notes
 
 ## Open questions
-None.
+- **Should two blocks that cross without a corner be refused, unless the job marks a bridge?** Today they're taken for a bridge, with no warning. So if the foreman forgets a junction's corner, the truck can be routed through the wet line there, and the cross street gets no cones. Refusing is safer, but needs a way to write a bridge, and jobs that have one would stop opening until it's marked.
+- **May a pass come back to its own line once that's dry?** Today it's refused whatever the drying time, and has to be split in two. So a pass that runs through its own first corner can't be reversed, even on two-way streets. The alternative is to refuse it only if the paint would still be wet.
+- **Should a failed save make `q` ask, even if the file turns out to hold the order?** Today it does, which costs a needless question at worst. The alternative is to read the file again on the way out.
+- **May a corner's name have a hyphen?** Today it may, and the sheet joins names with hyphens too, so the block from `1-1` to `1-2` reads `1-1-1-2`. The alternatives are to refuse such names, or to join them with another sign.
 
 ## Rules that must always hold
 1. The truck never drives or paints over a line before it has dried.
