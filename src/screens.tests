@@ -136,7 +136,10 @@ fn check_steps_panel(lines: [Text], town: Town, turn: Turn) {
     shown = copy rest else panic("{lines} leaves out {row.text}")
   }
 
-  expect shown.is_empty()
+  // If rows are left out, the last line has an ellipsis even when its own row is whole.
+  is_more = wet_rows.size > lines.size
+  if is_more { expect lines[lines.size - 1].ends_with("…") }
+  expect shown.is_empty() or (is_more and shown == "…")
 }
 
 // Each line begins with a time and a street. They're the soonest to reopen, in order.
@@ -248,4 +251,8 @@ test "whatever keys are pressed, the screen agrees with a crew that follows the 
 test "the same, for each key on a standard screen and a narrow one" {
   keys: List<Key> = [:later, :reverse_pass, :up, :earlier, :undo, :down]
   check_screens(towns.random_town(u64(each(0..20))), 1, keys, (each(80, 60), 24))
+}
+
+test "the same, where there are more waits than lines, and the last that's shown is whole" {
+  check_screens(towns.random_town(73), 2, [], (each(76, 100), 25))
 }
