@@ -155,9 +155,21 @@ fn check_cones(lines: [Text], worked: Crew) {
   }
 }
 
+// Every row is in sight, unless a notice has wrapped and taken the room of one.
+fn check_list(lines: [Text], worked: Crew, selected: Int, is_wide: Bool) {
+  rows = lines[2..lines.find_where(line => line.starts_with("╭")) else panic("there's no panel")]
+  has_wrapped_notice = not lines[lines.size - 2].starts_with("╰")
+  hidden = worked.turns.size - rows.size
+  expect hidden == 0 or (hidden == 1 and has_wrapped_notice)
+
+  first = if hidden == 1 and rows[0].words().first() == "2" { 1 } else { 0 }
+  expect first <= selected < first + rows.size
+  for at, row in rows { check_list_row(row, worked, first + at, is_wide) }
+}
+
 fn check_order_page(lines: [Text], worked: Crew, selected: Int, is_wide: Bool) {
   check_header(lines[0], worked, is_wide)
-  for at in 0..worked.turns.size { check_list_row(lines[2 + at], worked, at, is_wide) }
+  check_list(lines, worked, selected, is_wide)
 
   turn = worked.turns[selected]
   title: Text = if selected < worked.done { "Getting to #{selected + 1} " } else { "Getting back" }
@@ -255,4 +267,8 @@ test "the same, for each key on a standard screen and a narrow one" {
 
 test "the same, where there are more waits than lines, and the last that's shown is whole" {
   check_screens(towns.random_town(73), 2, [], (each(76, 100), 25))
+}
+
+test "the same, where a refusal takes two lines and the list has to scroll" {
+  check_screens(towns.random_town(15), each(0..9), [:reverse_pass], (60, 24))
 }
