@@ -2,8 +2,6 @@
 
 ## Open questions
 - **Should two blocks that cross without a corner be refused, unless the job marks a bridge?** Today they're taken for a bridge, with no warning. So if the foreman forgets a junction's corner, the truck can be routed through the wet line there, and the cross street gets no cones. Refusing is safer, but needs a way to write a bridge, and jobs that have one would stop opening until it's marked.
-- **May a pass come back to its own line once that's dry?** Today it's refused whatever the drying time, and has to be split in two. So a pass that runs through its own first corner can't be reversed, even on two-way streets. The alternative is to refuse it only if the paint would still be wet.
-- **Should a failed save make `q` ask, even if the file turns out to hold the order?** Today it does, which costs a needless question at worst. The alternative is to read the file again on the way out.
 - **May a corner's name have a hyphen?** Today it may, and the sheet joins names with hyphens too, so the block from `1-1` to `1-2` reads `1-1-1-2`. The alternatives are to refuse such names, or to join them with another sign.
 
 ## Rules that must always hold
@@ -30,11 +28,12 @@
 - A block's length is rounded up to a foot and its travel to a second, a pass's paint to a hundredth of a gallon, and cone times to a minute. A duration of an hour or more is shown rounded up to a minute.
 - The map shows what's wet as the truck sets out for the selected pass. Corners that share a cell are marked wet if any of them is. A corner whose name doesn't fit is shown as `+`.
 - A time that's 24 hours or more after the start has a mark such as `+2d`, for two dates after the start's. Changes to daylight saving time are ignored.
-- A job doesn't open if a pass goes the wrong way, crosses itself, outlasts a full tank, can't be reached or would strand the truck. Nor does it if two corners are in one place, or a street runs exactly through a corner that it doesn't list.
+- A job doesn't open if a pass goes the wrong way, outlasts a full tank, can't be reached or would strand the truck. Nor does it if two corners are in one place, or a street runs exactly through a corner that it doesn't list.
+- A pass that comes back to its own line is refused, wet or dry, and has to be split in two.
 - A pass whose corner, block or tank is nowhere in the file is refused with its line number. Any line that's miswritten is reported first, since it may be the one that the pass needs.
 - Reversing a pass is refused if it would then go against a one-way block, or end in a corner that it has run through, wet or dry. Moving one is never refused.
 - Saving leaves line endings and a byte-order mark where they are. It's refused if the file has changed since it was opened or last saved, except by the program's own failed saves.
 - A save waits up to 3 seconds for another run that's saving the same job, and then fails.
-- After a save that fails or is refused, the file may hold any order. So until a save succeeds, the order counts as unsaved, even if the edits are undone or there were none.
+- After a save that fails or is refused, the file may hold any order. So until a save succeeds, the order counts as unsaved and `q` asks, even if the edits are undone, there were none or the file does hold the order.
 - `w` replaces the last sheet without asking, but never the job file.
 - An order that isn't saved is printed when the program ends.
