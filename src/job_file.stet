@@ -4,6 +4,7 @@ import unicode
 import ./clock { Time }
 import ./job { Color, Delay, Gallons, GallonsPerMile, Job, Mph, Pass, Truck }
 import ./streets { Block, Coordinate, Corner, CornerId, Hop, Network }
+import ./words
 
 // `line_number` is none if the mistake is something that the file lacks.
 pub data Mistake { message: Text, line_number: Int? = none }
@@ -23,6 +24,9 @@ type WrittenPass {
   rate: GallonsPerMile,
 } where corners.size >= 2
 
+// A bridge's line may be above its blocks, so they aren't looked up until the end either.
+type WrittenBridge { line_number: Int, over: [Text; 2], under: [Text; 2] }
+
 // What the lines so far have said.
 type Draft {
   title: Text? = none,
@@ -35,6 +39,7 @@ type Draft {
   tanks: Map<Color, Gallons> = Map(),
   network: Network = Network {},
   passes: List<WrittenPass> = [],
+  bridges: List<WrittenBridge> = [],
 }
   claim @network.is_measured() and @network.has_no_twins()
 
@@ -119,15 +124,15 @@ fn street_key(name: Str) -> Text { unicode.name_key(name.words().list().join(" "
 fn Draft.add_street(edit self, text: Str) {
   wrong = expected("street Main St: A - B > C")
   (name, course) = split_name(text) else fail wrong
-  words = course.words().list()
-  if words.size < 3 or words.size % 2 == 0 { fail wrong }
+  parts = course.words().list()
+  if parts.size < 3 or parts.size % 2 == 0 { fail wrong }
 
   key = street_key(name)
   street = @network.streets.find_where(known => street_key(known) == key) else @network.streets.size
   if street == @network.streets.size { @network.streets.push(name) }
 
-  for at in 1..words.size by 2 {
-    (left, link, right) = (words[at - 1], words[at], words[at + 1])
+  for at in 1..parts.size by 2 {
+    (left, link, right) = (parts[at - 1], parts[at], parts[at + 1])
     if link is not "-" | ">" | "<" { fail wrong }
     (from, to) = (@corner_above(left), @corner_above(right))
     if from == to { fail mistake("a block can't join {left} to itself") }
@@ -160,10 +165,13 @@ fn Draft.add_pass(edit self, text: Str, line_number: Int) {
   })
 }
 
-fn Draft.look_up(self, written: WrittenPass) -> Pass {
-  WrittenPass { name, color, corners, drying_time, rate, .. } = written
-  if not @tanks.has(color) { fail mistake("there's no {color} tank") }
+fn Draft.add_bridge(edit self, text: Str, line_number: Int) {
+  [from, to, "over", under_from, under_to] =
+    text.words().list() else fail expected("bridge A B over C D")
+  @bridges.push(WrittenBridge { line_number, over: [from, to], under: [under_from, under_to] })
+}
 
+fn Draft.hops_along(self, corners: [Text]) -> List<Hop> {
   ids = corners.map(corner => {
     @network.find_corner(corner) else fail mistake("there's no corner {corner}")
   })
@@ -175,7 +183,24 @@ fn Draft.look_up(self, written: WrittenPass) -> Pass {
     hops.push(hop)
   }
 
-  Pass { name, color, hops, drying_time, rate }
+  hops
+}
+
+fn Draft.look_up(self, written: WrittenPass) -> Pass {
+  WrittenPass { name, color, corners, drying_time, rate, .. } = written
+  if not @tanks.has(color) { fail mistake("there's no {color} tank") }
+  Pass { name, color, hops: @hops_along(corners), drying_time, rate }
+}
+
+fn Draft.mark_bridge(edit self, written: WrittenBridge) {
+  (over, under) = (@hops_along(written.over)[0], @hops_along(written.under)[0])
+  if not @network.do_cross(over, under) {
+    top = words.block(@network, over.from, over.to)
+    fail mistake("{top} doesn't cross {words.block(@network, under.from, under.to)}")
+  }
+
+  if @network.has_bridge(over, under) { fail mistake("an earlier line already marks that bridge") }
+  @network.bridges.add((over.block(), under.block()))
 }
 
 fn Draft.add_line(edit self, line: Str, line_number: Int) {
@@ -198,6 +223,7 @@ fn Draft.add_line(edit self, line: Str, line_number: Int) {
     "tank" => @add_tank(rest)
     "corner" => @add_corner(rest)
     "street" => @add_street(rest)
+    "bridge" => @add_bridge(rest, line_number)
     "pass" => @add_pass(rest, line_number)
     else => fail mistake("a line can't begin with \"{keyword}\"")
   }
@@ -233,7 +259,12 @@ pub fn parse(text: Str) -> Job {
     draft.look_up(written) catch e { fail Mistake { ..e, line_number: written.line_number } }
   })
 
+  // This comes first, since no bridge line is a cure for it.
   check_for_skipped_corners(draft.network)
+  for written in copy draft.bridges {
+    draft.mark_bridge(written) catch e { fail Mistake { ..e, line_number: written.line_number } }
+  }
+
   Job {
     title: draft.title else "Striping",
     start: draft.start else fail missing("start 22:00"),

@@ -3,7 +3,7 @@ import sim
 import sockets { FakeSignals }
 import system { FakeDisk, FakeEnv, FakeLog, FakeStdin, FakeStdout }
 import unix { FakeTerminal }
-import ./samples { old_town, six_corners_text }
+import ./samples { crossroads, old_town, overpass, six_corners_text }
 
 fn disk_with_job() -> FakeDisk {
   var disk = FakeDisk.new()
@@ -241,4 +241,69 @@ test "a pass is refused for what's nowhere in the file, and a street for a corne
   )
   Fs.files["night.job"] = copy text.bytes
   expect main() == 1 and Log.lines == ["wetpaint: {message}"]
+}
+
+// What the program says of a job that it won't open, with --print or without.
+fn refusal_of(text: Str) -> Text {
+  Fs.files["night.job"] = copy text.bytes
+  Env.arguments = if each(false, true) { ["night.job", "--print"] } else { ["night.job"] }
+  Stdout.out.clear()
+  expect main() == 1 and Log.lines.size == 1 and Stdout.out.is_empty()
+  Log.lines[0].trim_prefix("wetpaint: ")
+}
+
+test "the truck drives under a wet line on a bridge, and the street below needs no cones" {
+  printed = printed_sheet(overpass)
+  expect printed.contains("22:06:05  Drive   Mill Rd south N-S\n")
+  expect printed.ends_with("22:08:32  Done    at W\n\nCONES UP\n22:20  Main St, once #1 is dry\n")
+}
+
+test "a bridge may be marked anywhere in the file, and any way round" {
+  (one, other) = (each("W E", "E W"), each("N S", "S N"))
+  line = each("bridge {one} over {other}", "bridge {other} over {one}")
+  expect printed_sheet("{line}\n{crossroads}") == printed_sheet(overpass)
+  expect refusal_of("{line}\n{overpass}")
+    == "line 18 of the job: an earlier line already marks that bridge"
+}
+
+test "a wrong bridge line is refused with its number" {
+  miswritten = `expected something like "bridge A B over C D"`
+  (line, message) = each(
+    ("bridge W E over E N", "Main St W-E doesn't cross Ring Rd E-N"),
+    ("bridge W E over E W", "Main St W-E doesn't cross Main St E-W"),
+    ("bridge W E over N Q", "there's no corner Q"),
+    ("bridge W N over S E", "no block joins W and N"),
+    ("bridge W W over N S", "no block joins W and W"),
+    ("bridge W E N S", miswritten),
+    ("bridge W E under N S", miswritten),
+    ("bridge W E over N S W", miswritten),
+    ("bridge", miswritten),
+  )
+  expect refusal_of("{overpass}\n{line}") == "line 18 of the job: {message}"
+}
+
+test "a bridge doesn't let a street skip a corner" {
+  (main_st, bridge) = each(("W - E", "W E"), ("W - X - E", "W X"))
+  text = crossroads
+    .replace("yard", "corner X 1100 900\nyard")
+    .replace("W - E", main_st)
+    .replace("pass", "# pass")
+  expect refusal_of("{text}\nbridge {bridge} over N S")
+    == if main_st == "W - E" {
+      "the job: Main St has to list X, which is between W and E"
+    } else {
+      "the job: Mill Rd has to list X, which is between N and S"
+    }
+}
+
+test "saving leaves a bridge's line where it is, and one pass may go under another's wet line" {
+  main_edge = crossroads.lines()[15]
+  mill_edge_line = "pass Mill edge: white, N S, dry 15 min, 16.5 gal/mi"
+  saved = saved_after("{overpass}\n{mill_edge_line}", "Js")
+  expect saved == "{overpass.replace(main_edge, mill_edge_line)}\n{main_edge}"
+
+  printed = printed_sheet(saved)
+  expect printed.contains("22:02:27  PAINT   #1 Mill edge")
+  before = printed.cut_text("22:07:38  PAINT   #2 Main edge")
+  expect before.1 is not none and not before.0.contains("WAIT")
 }

@@ -37,3 +37,31 @@ pub fn six_corners_text(passes: [Str]) -> Text {
 }
 
 pub fn six_corners_job(passes: [Str]) -> Job { job_file.parse(six_corners_text(passes)) }
+
+// Main St and Mill Rd cross in the middle, where there's no corner. This has 16 lines.
+//
+//         N
+//         | \
+//     W ----- E
+//       \ |
+//         S
+pub const crossroads = """
+  start 22:00
+  drive 15 mph
+  paint 5 mph
+  flush 8 min
+  refill 20 min
+  tank white 30 gal
+  corner W 0 900
+  corner E 2200 900
+  corner N 1100 1800
+  corner S 1100 0
+  yard W
+  street Main St: W - E
+  street Mill Rd: N - S
+  street Ring Rd: E - N
+  street Depot Rd: S - W
+  pass Main edge: white, W E, dry 15 min, 16.5 gal/mi
+  """
+
+pub const overpass: Text = "{crossroads}\nbridge W E over N S"

@@ -18,7 +18,12 @@ pub data Block { forward: Hop, is_one_way: Bool }
 // A piece of pavement. A block is known by its two corners, the lower first.
 pub type Spot = block(CornerId, CornerId) | corner(CornerId)
 
-pub data Network { corners: List<Corner> = [], streets: List<Text> = [], blocks: List<Block> = [] }
+pub data Network {
+  corners: List<Corner> = [],
+  streets: List<Text> = [],
+  blocks: List<Block> = [],
+  bridges: Set<(Spot, Spot)> = Set(),  // Pairs of blocks that cross, one over the other.
+}
 
 // It's the fewest whole feet that reach from one corner to the other.
 pub spec fn is_distance(feet: Int, one: Corner, other: Corner) -> Bool {
@@ -65,6 +70,27 @@ pub fn Corner.is_between(self, one: Corner, other: Corner) -> Bool {
   back = (one.east - @east, one.north - @north)
   ahead = (other.east - @east, other.north - @north)
   back.0 * ahead.1 == back.1 * ahead.0 and back.0 * ahead.0 + back.1 * ahead.1 < 0
+}
+
+// It's positive to the left of the line from one corner to the other, and negative to its right.
+fn Corner.side_of(self, from: Corner, to: Corner) -> Int {
+  (to.east - from.east) * (@north - from.north) - (to.north - from.north) * (@east - from.east)
+}
+
+// Whether the hop's corners are on opposite sides of the line through the other's.
+fn Network.straddles(self, hop: Hop, other: Hop) -> Bool {
+  start = @corners[hop.from].side_of(@corners[other.from], @corners[other.to])
+  end = @corners[hop.to].side_of(@corners[other.from], @corners[other.to])
+  start < 0 < end or end < 0 < start
+}
+
+// Whether each goes through the other and on beyond it.
+pub fn Network.do_cross(self, one: Hop, other: Hop) -> Bool {
+  @straddles(one, other) and @straddles(other, one)
+}
+
+pub fn Network.has_bridge(self, one: Hop, other: Hop) -> Bool {
+  @bridges.has((one.block(), other.block())) or @bridges.has((other.block(), one.block()))
 }
 
 pub fn Hop.reversed(self) -> Hop { Hop { ..self, from: @to, to: @from } }

@@ -24,8 +24,9 @@ pub fn course(network: Network, hops: [Hop]) -> Text {
   "{heading(network, hops)} {network.names_along(hops).join("-")}"
 }
 
-fn block(network: Network, from: CornerId, to: CornerId) -> Text {
-  hop = network.hop_between(from, to) else panic("paint is only ever on a block of the network")
+// Such as "Main St E-F".
+pub fn block(network: Network, from: CornerId, to: CornerId) -> Text {
+  hop = network.hop_between(from, to) else panic("only the network's own blocks are ever named")
   "{network.streets[hop.street]} {network.corners[from].name}-{network.corners[to].name}"
 }
 
