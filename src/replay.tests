@@ -28,8 +28,8 @@ test "the same, in a town with a one-way ring" (yard: GridCorner, sketches: List
 test "the same, in towns with no round numbers" (seed: u64) { check(towns.random_town(seed)) }
 
 // Otherwise the test above could pass without trying them.
-test "those towns meet every kind of row, midnight, later days, wrapping and dead ends" {
-  var sheets = "", refused = 0, past_midnight = 0
+test "those towns meet every kind of row, midnight, later days, wrapping, bridges and dead ends" {
+  var sheets = "", refused = 0, past_midnight = 0, with_bridges = 0
   for seed in 0..100 {
     town = towns.random_town(u64(seed))
     check(town)
@@ -41,10 +41,11 @@ test "those towns meet every kind of row, midnight, later days, wrapping and dea
     night = job_file.parse(town.job_text())
     planned = plan.make(night)
     if planned.end > 86_400 { past_midnight += 1 }
+    if not night.network.bridges.is_empty() { with_bridges += 1 }
     sheets.add(sheet.text(night, planned))
   }
 
-  expect 0 < refused < 25 and past_midnight > 25
+  expect 0 < refused < 25 and past_midnight > 25 and with_bridges > 25
   for sign in ["WAIT", "DETOUR", "FLUSH", "REFILL", "in corner", "across", "+1d", "+2d", "-\n"] {
     expect sheets.count(sign) >= 3
   }

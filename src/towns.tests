@@ -35,10 +35,13 @@ pub fn Town.corner_named(self, name: Str) -> Int {
   @corners.find_where(corner => corner.name == name) else panic("there's no corner {name}")
 }
 
+fn Town.offset(self, from: Int, to: Int) -> (Int, Int) {
+  (@corners[to].east - @corners[from].east, @corners[to].north - @corners[from].north)
+}
+
 pub fn Town.feet(self, from: Int, to: Int) -> Int {
-  east = F64(@corners[to].east - @corners[from].east)
-  north = F64(@corners[to].north - @corners[from].north)
-  (east * east + north * north).sqrt().ceil().to_int() else panic("the town is too large")
+  (east, north) = @offset(from, to)
+  F64(east * east + north * north).sqrt().ceil().to_int() else panic("the town is too large")
 }
 
 // A hundredth of a mile an hour is 11 feet in 750 seconds.
@@ -81,6 +84,33 @@ pub fn Town.walk(self, first: Int, turns: [Int]) -> List<Int> {
   corners
 }
 
+// Solves for how far along each block their two lines meet, as fractions of `whole`.
+pub fn Town.do_cross(self, one: Block, other: Block) -> Bool {
+  step = @offset(one.from, one.to)
+  other_step = @offset(other.from, other.to)
+  gap = @offset(one.from, other.from)
+  whole = step.0 * other_step.1 - step.1 * other_step.0
+  [other_step, step].all(way => 0 < (gap.0 * way.1 - gap.1 * way.0) * whole.sign() < whole.abs())
+}
+
+// Each two blocks that cross, as the line that marks their bridge. It may name them any way round.
+pub fn Town.bridge_lines(self) -> List<Text> {
+  var lines = List<Text>()
+  for at, one in @blocks {
+    for other in @blocks[..at] {
+      if not @do_cross(one, other) { continue }
+      var ends = [[one.from, one.to], [other.from, other.to]]
+      if lines.size % 2 == 1 { ends.reverse() }
+      if lines.size % 3 == 1 { ends[0].reverse() }
+      if lines.size % 5 == 1 { ends[1].reverse() }
+      named = ends.map(pair => "{@name(pair[0])} {@name(pair[1])}")
+      lines.push("bridge {named[0]} over {named[1]}\n")
+    }
+  }
+
+  lines
+}
+
 // A street's later lines may type its name with other capitals or spacing.
 fn Town.street_as_typed(self, at: Size) -> Text {
   street = @blocks[at].street
@@ -103,6 +133,7 @@ pub fn Town.job_text(self) -> Text {
 
     """
 
+  text.add(@bridge_lines().join(""))
   for color, capacity in @tanks { text.add("tank {color} {decimal(capacity)} gal\n") }
   for corner in @corners {
     text.add("corner {corner.name} {corner.east} {corner.north}\n")
