@@ -246,7 +246,8 @@ test "a pass is refused for what's nowhere in the file, and a street for a corne
 // What the program says of a job that it won't open, with --print or without.
 fn refusal_of(text: Str) -> Text {
   Fs.files["night.job"] = copy text.bytes
-  Env.arguments = if each(false, true) { ["night.job", "--print"] } else { ["night.job"] }
+  Env.arguments = if each(true, false) { ["night.job", "--print"] } else { ["night.job"] }
+  Terminal.attached = false  // Or else a job that did open would wait for a key.
   Stdout.out.clear()
   expect main() == 1 and Log.lines.size == 1 and Stdout.out.is_empty()
   Log.lines[0].trim_prefix("wetpaint: ")
@@ -306,4 +307,34 @@ test "saving leaves a bridge's line where it is, and one pass may go under anoth
   expect printed.contains("22:02:27  PAINT   #1 Mill edge")
   before = printed.cut_text("22:07:38  PAINT   #2 Main edge")
   expect before.1 is not none and not before.0.contains("WAIT")
+}
+
+test "blocks that cross without a corner are refused, and the message's bridge line cures that" {
+  message = refusal_of(crossroads)
+  expect message
+    == "the job: Main St W-E crosses Mill Rd N-S where there's no corner. "
+      + "If they meet, add a corner that both streets list. "
+      + "If one goes over the other, add this line: bridge W E over N S"
+  expect printed_sheet("{crossroads}\n{message.cut_last(':').1 else ""}") == printed_sheet(overpass)
+}
+
+test "with a corner at the junction, the truck waits for the line and the cross street is coned" {
+  printed = printed_sheet(
+    crossroads
+      .replace("yard", "corner X 1100 900\nyard")
+      .replace("W - E", "W - X - E")
+      .replace("N - S", "N - X - S")
+      .replace("W E,", "W X E,")
+  )
+  expect printed.contains("WAIT    10m44s at N:") and printed.contains("22:18:20  Done")
+  expect printed.contains("22:18  Mill Rd, once") and printed.contains("22:20  Main St, once")
+}
+
+test "a street that goes a foot past another crosses it, and one that stops a foot short doesn't" {
+  text = crossroads.replace("yard", "corner X 1100 901\nyard")
+  expect refusal_of(text.replace("N - S", "N - X - S"))
+    .starts_with("the job: Main St W-E crosses Mill Rd X-S ")
+
+  printed = printed_sheet(text.replace("N - S", "N - X"))
+  expect printed.contains("WAIT    15m at E:") and printed.contains("22:21:40  Done")
 }
