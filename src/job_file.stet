@@ -2,6 +2,7 @@
 // the format.
 import unicode
 import ./clock { Time }
+import ./crossings
 import ./job { Color, Delay, Gallons, GallonsPerMile, Job, Mph, Pass, Truck }
 import ./streets { Block, Coordinate, Corner, CornerId, Hop, Network }
 import ./words
@@ -246,6 +247,8 @@ pub fn parse(text: Str) -> Job {
   claim if succeeds {
     result.network.is_measured() and result.network.has_no_twins()
   }
+
+  claim if succeeds { crossings.are_all_known(result.network) }
 
   var draft = Draft {}
   for at, line in text.lines() {
