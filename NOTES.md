@@ -1,7 +1,6 @@
 # Notes
 
 ## Open questions
-- **Should two blocks that cross without a corner be refused, unless the job marks a bridge?** Today they're taken for a bridge, with no warning. So if the foreman forgets a junction's corner, the truck can be routed through the wet line there, and the cross street gets no cones. Refusing is safer, but needs a way to write a bridge, and jobs that have one would stop opening until it's marked.
 - **May a corner's name have a hyphen?** Today it may, and the sheet joins names with hyphens too, so the block from `1-1` to `1-2` reads `1-1-1-2`. The alternatives are to refuse such names, or to join them with another sign.
 
 ## Rules that must always hold
@@ -13,6 +12,8 @@
 6. No street's cones come up while a line on it or across it is wet, or still to be painted.
 7. Reordering and saving never lose a pass, or anything else in the job file.
 8. Any order that the screen shows can be saved, however the job file is laid out, and opens again as the same order with the same sheet.
+9. In a job that opens, two blocks touch only at a corner that both list, or at a marked bridge.
+10. Marking a bridge changes no route, time or cone.
 
 ## Other rules
 - A wet line closes its whole block, in both directions, and every corner that it runs through. It stops short of its first and last corners, so those stay open.
@@ -28,7 +29,9 @@
 - A block's length is rounded up to a foot and its travel to a second, a pass's paint to a hundredth of a gallon, and cone times to a minute. A duration of an hour or more is shown rounded up to a minute.
 - The map shows what's wet as the truck sets out for the selected pass. Corners that share a cell are marked wet if any of them is. A corner whose name doesn't fit is shown as `+`.
 - A time that's 24 hours or more after the start has a mark such as `+2d`, for two dates after the start's. Changes to daylight saving time are ignored.
-- A job doesn't open if a pass goes the wrong way, outlasts a full tank, can't be reached or would strand the truck. Nor does it if two corners are in one place, or a street runs exactly through a corner that it doesn't list.
+- A job doesn't open if a pass goes the wrong way, outlasts a full tank, can't be reached or would strand the truck. Nor does it if two corners are in one place, or a street runs exactly through a corner that it doesn't list, bridge or no bridge.
+- A street that stops short of another, however narrowly, doesn't cross it. If several crossings lack a bridge, the message names one.
+- A bridge line is refused with its line number if it's miswritten, names a corner or a block that isn't in the file, names blocks that don't cross, or marks the same two blocks as an earlier one. Unless it's miswritten, a skipped corner is reported first.
 - A pass that comes back to its own line is refused, wet or dry, and has to be split in two.
 - A pass whose corner, block or tank is nowhere in the file is refused with its line number. Any line that's miswritten is reported first, since it may be the one that the pass needs.
 - Reversing a pass is refused if it would then go against a one-way block, or end in a corner that it has run through, wet or dry. Moving one is never refused.

@@ -45,7 +45,13 @@ The example starts in a poor order, with five flushes and 40 minutes of waiting.
 
 A street and the yard need their corners above them. Every other line may go anywhere, so a pass can be under its street, or even above the corners, streets and tank that it uses. The running order is the order of the pass lines. Saving moves only those, each with the comment on its line, and leaves every other line as it was.
 
-Blocks are straight, so add corners to follow a bend. Streets meet only at a corner that both list, and blocks that cross anywhere else are taken for a bridge. A line such as `bridge W E over N S` marks one. A pass's line runs through each corner between its first and its last. For a line that breaks at a corner, write two passes.
+Blocks are straight, so add corners to follow a bend. A pass's line runs through each corner between its first and its last. For a line that breaks at a corner, write two passes.
+
+Streets meet only at a corner that both list. A job doesn't open if two blocks cross anywhere else, even two of one street, unless it marks a bridge for them:
+
+    bridge W E over N S        # Block W-E passes over block N-S.
+
+The truck can't turn there, and paint on one block neither closes nor cones the other. It makes no difference which block is on top, or which way round its corners are given. A block that crosses two others needs two lines.
 
 ## What's proved
 

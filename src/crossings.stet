@@ -45,3 +45,31 @@ pub spec fn are_all_known(network: Network) -> Bool {
     }
   }
 }
+
+// A block, and how far west and east it reaches.
+type Extent { hop: Hop, west: Int, east: Int }
+
+fn extent_of(network: Network, hop: Hop) -> Extent {
+  (from, to) = (network.corners[hop.from].east, network.corners[hop.to].east)
+  Extent { hop, west: min(from, to), east: max(from, to) }
+}
+
+fn needs_bridge(network: Network, one: Hop, other: Hop) -> Bool {
+  network.do_cross(one, other) and not network.has_bridge(one, other)
+}
+
+// Finds two blocks that cross where no bridge is marked. It sweeps from west to east, since trying
+// every two would slow the opening of a large job.
+pub fn find_unmarked(network: Network) -> (Hop, Hop)? {
+  var extents = network.blocks.map(block => extent_of(network, block.forward))
+  extents.sort_by(extent => extent.west)
+  for at, one in extents {
+    for next in at + 1..extents.size {
+      other = extents[next]
+      if other.west > one.east { break }
+      if needs_bridge(network, one.hop, other.hop) { return (one.hop, other.hop) }
+    }
+  }
+
+  none
+}

@@ -243,6 +243,19 @@ fn check_for_skipped_corners(network: Network) {
   }
 }
 
+// A junction that lacks its corner looks just like a bridge, so the foreman has to say which it is.
+fn check_for_unmarked_crossings(network: Network) {
+  (one, other) = crossings.find_unmarked(network) else return
+  (over, under) = (network.names_along([one]).join(" "), network.names_along([other]).join(" "))
+
+  // The bridge's line comes last, with no period, so that it can be copied as it stands.
+  fail mistake(
+    "{words.block(network, one.from, one.to)} crosses {words.block(network, other.from, other.to)} "
+      + "where there's no corner. If they meet, add a corner that both streets list. "
+      + "If one goes over the other, add this line: bridge {over} over {under}"
+  )
+}
+
 pub fn parse(text: Str) -> Job {
   claim if succeeds {
     result.network.is_measured() and result.network.has_no_twins()
@@ -268,6 +281,7 @@ pub fn parse(text: Str) -> Job {
     draft.mark_bridge(written) catch e { fail Mistake { ..e, line_number: written.line_number } }
   }
 
+  check_for_unmarked_crossings(draft.network)
   Job {
     title: draft.title else "Striping",
     start: draft.start else fail missing("start 22:00"),

@@ -80,7 +80,7 @@ test "a street can't skip a corner that it runs through, but may bridge a block"
     line_number: none,
   }
 
-  expect parse("{six_corners}\nstreet Bridge: A - F").network.blocks.size == 8
+  expect parse("{six_corners}\nstreet Bridge: A - F\nbridge A F over B E").network.blocks.size == 8
 }
 
 // Each street meets the grid of hundreds only at whole sixths of its length.
