@@ -66,19 +66,20 @@ For any job as it was read, and after any edits, these hold of the planned steps
 
 These are proved too.
 
-- **The streets.** In a job that's been read, each block is as long as its corners are apart, rounded up to a foot. No two blocks join the same corners, and no two corners are in one place.
+- **The streets.** In a job that's been read, each block is as long as its corners are apart, rounded up to a foot. No two blocks join the same corners, and no two corners are in one place. Two blocks touch only at a corner that both list, or at a marked bridge.
 - **Edits.** A move exchanges the selected pass with its neighbor. A reversal gives the same pass, run backward over the same blocks. Neither changes anything else in the job. An undo makes the last edit again, which puts the order back, and a refused edit leaves the order as it was.
 - **Refusals.** A pass is refused as one that can't be painted only if it leaves the blocks or goes the wrong way, has no tank or needs more than a full one, or comes back to its own line, which needn't still be wet. A move is never refused for that reason.
 - **What the screen and the sheet draw on.** The steps that are looked up for a pass are all of its own, and no others. The record of paint behind the map has just the earlier passes' lines, each with the time that it's dry.
 - **Files.** Only saving the order and writing the sheet change a file. The sheet is written only after a check that it isn't the job file. A save leaves the order on the screen as it is, and afterward it counts as saved if the save worked, and not otherwise.
 
-The proofs are about calls that return, so they don't rule out a panic. They stop short of text: that the job is what its file says, and that the sheet and the screen say what the plan does, are only tested. So is which key makes which edit. They know the streets only as the job's blocks and corners, so they don't see a wet line at a junction that has no corner.
+The proofs are about calls that return, so they don't rule out a panic. They stop short of text: that the job is what its file says, and that the sheet and the screen say what the plan does, are only tested. So is which key makes which edit. They take the job's word that a bridge is one.
 
 ## What's only tested or checked
 
-- A model crew follows the printed sheet in generated towns: a grid of round numbers, where ties are common, and towns with slanted blocks, odd rates, numbered corners, street names typed in several ways, rows that wrap and nights that pass midnight. That tests the rules above from the job's text to the sheet's, with the headings, each flush's color, the rounding of cone times and the reasons given for waits, detours and cones.
+- A model crew follows the printed sheet in generated towns: a grid of round numbers, where ties are common, and towns with slanted blocks, bridges, odd rates, numbered corners, street names typed in several ways, rows that wrap and nights that pass midnight. That tests the rules above from the job's text to the sheet's, with the headings, each flush's color, the rounding of cone times and the reasons given for waits, detours and cones.
 - The crew also tests that routes are the quickest, that no wait, flush or refill is needless, and that a job is refused for want of a route only if there's none.
 - After generated keys in such towns, the order, the times on each page, and the map's wet marks and names agree with that crew's. No move or undo is refused there, and a reversal only when NOTES.md says so. Where the map puts a corner, and the look of the screen, are tested by examples.
+- In generated towns, a job is refused for a crossing only if the two blocks that it names do cross, and it opens once each message's bridge line has been copied in.
 - Mistakes in a job file are tested by examples, and a street that skips a corner in several directions.
 - In generated layouts of a job file, any order is saved with only its pass lines moved, and opens again as the same order with the same sheet.
 - With a disk that fails at any call of a save, and with more edits and failures after it, the file stays whole, the next sound save works, and the order counts as saved only if the file holds it. A power cut is tested too, and so are saves among someone else's changes, which are left alone, and a save while another run is stuck in its own.

@@ -1,5 +1,7 @@
 // Where blocks may touch. The planner knows paint only by its block or corner, so it would drive
 // through a line that met its route anywhere else.
+part proofs/crossings
+
 import ./streets { Corner, Hop, Network }
 
 // A point on each of two blocks: `one` parts in `whole` of the way along the first, and `other`
@@ -46,6 +48,14 @@ pub spec fn are_all_known(network: Network) -> Bool {
   }
 }
 
+pub spec fn skips_no_corner(network: Network) -> Bool {
+  every block in network.blocks {
+    network.corners.get(block.forward.from) is some(from)
+      and network.corners.get(block.forward.to) is some(to)
+      and every corner in network.corners { not corner.is_between(from, to) }
+  }
+}
+
 // A block, and how far west and east it reaches.
 type Extent { hop: Hop, west: Int, east: Int }
 
@@ -61,15 +71,30 @@ fn needs_bridge(network: Network, one: Hop, other: Hop) -> Bool {
 // Finds two blocks that cross where no bridge is marked. It sweeps from west to east, since trying
 // every two would slow the opening of a large job.
 pub fn find_unmarked(network: Network) -> (Hop, Hop)? {
+  proved require network.is_measured() and network.has_no_twins() and skips_no_corner(network)
+  claim if result is some((one, other)) {
+    network.do_cross(one, other) and not network.has_bridge(one, other)
+  } else {
+    are_all_known(network)
+  }
+
   var extents = network.blocks.map(block => extent_of(network, block.forward))
+  spec unsorted = extents
   extents.sort_by(extent => extent.west)
   for at, one in extents {
+    invariant every done in 0..at {
+      every later in done + 1..extents.size { are_cleared(network, extents[done], extents[later]) }
+    }
+
     for next in at + 1..extents.size {
+      invariant every later in at + 1..next { are_cleared(network, one, extents[later]) }
+
       other = extents[next]
       if other.west > one.east { break }
       if needs_bridge(network, one.hop, other.hop) { return (one.hop, other.hop) }
     }
   }
 
+  proof sweep_misses_nothing(network, unsorted, extents)
   none
 }

@@ -232,6 +232,8 @@ fn Draft.add_line(edit self, line: Str, line_number: Int) {
 
 // If a street left out one of its corners, the truck would drive through wet lines there.
 fn check_for_skipped_corners(network: Network) {
+  claim if succeeds { crossings.skips_no_corner(network) }
+
   for block in network.blocks {
     (from, to) = (network.corners[block.forward.from], network.corners[block.forward.to])
     if network.corners.first_where(corner => corner.is_between(from, to)) is some(skipped) {
@@ -245,6 +247,9 @@ fn check_for_skipped_corners(network: Network) {
 
 // A junction that lacks its corner looks just like a bridge, so the foreman has to say which it is.
 fn check_for_unmarked_crossings(network: Network) {
+  proved require network.is_measured() and network.has_no_twins()
+  proved require crossings.skips_no_corner(network)
+
   (one, other) = crossings.find_unmarked(network) else return
   (over, under) = (network.names_along([one]).join(" "), network.names_along([other]).join(" "))
 

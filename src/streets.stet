@@ -32,11 +32,12 @@ pub spec fn is_distance(feet: Int, one: Corner, other: Corner) -> Bool {
   square <= feet * feet and (feet == 0 or (feet - 1) * (feet - 1) < square)
 }
 
-// Each block is on a street that has a name, and is as long as its corners are apart.
+// Each block is on a street that has a name, joins two corners, and is as long as they are apart.
 pub spec fn Network.is_measured(self) -> Bool {
   every block in @blocks {
     hop = block.forward
     hop.street < @streets.size
+      and hop.from != hop.to
       and hop.from < @corners.size
       and hop.to < @corners.size
       and is_distance(hop.feet, @corners[hop.from], @corners[hop.to])
@@ -73,7 +74,7 @@ pub fn Corner.is_between(self, one: Corner, other: Corner) -> Bool {
 }
 
 // It's positive to the left of the line from one corner to the other, and negative to its right.
-fn Corner.side_of(self, from: Corner, to: Corner) -> Int {
+pub fn Corner.side_of(self, from: Corner, to: Corner) -> Int {
   (to.east - from.east) * (@north - from.north) - (to.north - from.north) * (@east - from.east)
 }
 
