@@ -23,19 +23,9 @@ proof fn lies_between(corner: Corner, from: Corner, to: Corner) {
 
   back = (from.east - corner.east, from.north - corner.north)
   ahead = (to.east - corner.east, to.north - corner.north)
-  prove corner.side_of(from, to) == back.0 * ahead.1 - back.1 * ahead.0
   if corner.side_of(from, to) == 0 {
     if rank(from) < rank(corner) < rank(to) { steps_oppose(back.0, back.1, ahead.0, ahead.1) }
     if rank(to) < rank(corner) < rank(from) { steps_oppose(ahead.0, ahead.1, back.0, back.1) }
-  }
-}
-
-// A point that's part of the way from a to b isn't beyond either, and is at one only at its end.
-proof fn stays_within(a: Int, b: Int, along: Int, whole: Int) {
-  require 0 <= along <= whole
-  claim min(a * whole, b * whole) <= a * whole + (b - a) * along <= max(a * whole, b * whole)
-  claim if 0 < along < whole and a != b {
-    is_inside(a * whole + (b - a) * along, a * whole, b * whole)
   }
 }
 
@@ -53,9 +43,6 @@ proof fn stretches_overlap(points: Points, a: Int, b: Int, c: Int, d: Int) {
       and (if points.one == 0 { is_inside(a, c, d) })
       and (if points.one == points.whole { is_inside(b, c, d) })
   }
-
-  stays_within(a, b, points.one, points.whole)
-  stays_within(c, d, points.other, points.whole)
 }
 
 // The way from a to b reaches the line through c and d, so it isn't all on one side of that.
@@ -68,10 +55,6 @@ proof fn reaches_line(points: Points, a: Corner, b: Corner, c: Corner, d: Corner
   claim if 0 < points.one < points.whole { is_inside(0, start, end) or start == end == 0 }
 
   prove start * (points.whole - points.one) + end * points.one == 0
-}
-
-proof fn slants_alike(a: Corner, b: Corner, c: Corner, d: Corner) {
-  claim a.side_of(c, d) - b.side_of(c, d) == d.side_of(a, b) - c.side_of(a, b)
 }
 
 // Every way in which the block from a to b can touch the one from c to d.
@@ -92,12 +75,13 @@ proof fn ways_to_touch(points: Points, a: Corner, b: Corner, c: Corner, d: Corne
     or (points.one == points.whole and points.other == points.whole and rank(b) == rank(d))
 
   swapped = Points { one: points.other, other: points.one, whole: points.whole }
+
+  // The first is why the sweep may pass over blocks that are wholly east of another.
   stretches_overlap(points, a.east, b.east, c.east, d.east)
   stretches_overlap(points, rank(a), rank(b), rank(c), rank(d))
   stretches_overlap(swapped, rank(c), rank(d), rank(a), rank(b))
   reaches_line(points, a, b, c, d)
   reaches_line(swapped, c, d, a, b)
-  slants_alike(a, b, c, d)
   lies_between(a, c, d)
   lies_between(b, c, d)
   lies_between(c, a, b)
