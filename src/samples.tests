@@ -65,3 +65,15 @@ pub const crossroads = """
   """
 
 pub const overpass: Text = "{crossroads}\nbridge W E over N S"
+
+// One pass along a street of these corners, each 400 feet east of the last.
+pub fn long_street(names: [Text]) -> Job {
+  corners = List.filled_by(names.size, at => "corner {names[at]} {400 * at} 0")
+  job_file.parse("""
+    {crossroads.lines()[..6].join("\n")}
+    {corners.join("\n")}
+    yard {names[0]}
+    street Main St: {names.join(" - ")}
+    pass Main edge: white, {names.join(" ")}, dry 15 min, 16.5 gal/mi
+    """)
+}

@@ -132,3 +132,26 @@ test "a narrow screen keeps the names and the finishing time" {
   screen = render(edit session, edit state).text()
   expect screen.contains("Main center") and screen.contains("Back 01:07")
 }
+
+fn sheet_page_of(running_order: Order, size: (Int, Int)) -> Text {
+  var state = App(running_order, ""), session = ui.Session.new(size)
+  session.send_keys("\t\t")
+  render(edit session, edit state).text()
+}
+
+test "a row wraps between names that have hyphens, on paper and on a narrow screen" {
+  names = List.filled_by(12, at => "Main-{at + 1}")
+  opened = Order(samples.long_street(names))
+  page = each(sheet.text(opened.job, opened.plan), sheet_page_of(opened, (60, 24)))
+  row = page.cut_text("PAINT").1?.cut_text(" gal").0 else panic("{page} has no pass")
+  expect row.lines().size > 1
+  expect row.replace("┃", "").words().list().join(" ").contains("east {names.join(" to ")},")
+}
+
+test "a name that's too long for a row's margin, or for the heading's line, is still whole" {
+  name = "Martin-Luther-King-Boulevard-and-Washington-Avenue"
+  opened = Order(samples.long_street([name, "{name}-East"]))
+  page = sheet_page_of(opened, (60, 50))
+  expect page.count(name) == sheet.text(opened.job, opened.plan).count(name)
+  expect page.count("{name}-East") == sheet.text(opened.job, opened.plan).count("{name}-East")
+}
