@@ -112,10 +112,19 @@ fn Crew.is_heading(self, word: Str, corners: [Int]) -> Bool {
   gains.get(word) == gains.values().max()
 }
 
+// A course such as "A-B" or "1-1 to 1-2" counts as one word, which `corners_in` reads.
+fn Crew.words_of(self, text: Str) -> List<Text> {
+  text.replace(@town.joiner(), "~").words().map(word => copy word)
+}
+
+fn Crew.corners_in(self, course: Str) -> List<Int> {
+  course.split('~').map(name => @town.corner_named(name))
+}
+
 // Reads "Main St east A-B-C".
 fn Crew.drive(edit self, text: Str) {
-  words = text.words().list()
-  corners = words[words.size - 1].split('-').map(name => @town.corner_named(name))
+  words = @words_of(text)
+  corners = @corners_in(words[words.size - 1])
   expect corners[0] == @corner and @is_heading(words[words.size - 2], corners)
   for next in corners[1..] {
     expect @town.street_between(@corner, next) == words[..words.size - 2].join(" ")
@@ -126,9 +135,9 @@ fn Crew.drive(edit self, text: Str) {
 fn Crew.paint(edit self, pass: Pass, text: Str) {
   @done += 1
   need = @town.paint_for(pass)
-  course = pass.corners.map(corner => @town.name(corner)).join("-")
+  course = pass.corners.map(corner => @town.name(corner)).join(@town.joiner())
   expect text.starts_with("#{@done} {pass.name}, {pass.color}, ")
-  expect @is_heading(text.words().list().last_items(6)[0], pass.corners)
+  expect @is_heading(@words_of(text).last_items(6)[0], pass.corners)
   expect text.ends_with(" {course}, {decimal(need)} of {decimal(@left_for(pass))} gal")
 
   expect @corner == pass.corners[0]
@@ -156,9 +165,9 @@ fn Crew.stop(edit self, seconds: Int, text: Str) {
 // returns how much too soon that would be.
 fn Crew.too_soon_by(self, text: Str) -> Int {
   reason = text.cut_text("would cross #").1 else panic("{text} gives no reason")
-  words = reason.words().list()
+  words = @words_of(reason)
   [place, "at", reached, "dry", dry] = words.last_items(5) else panic("{text} gives no times")
-  ends = place.split('-').map(name => @town.corner_named(name))
+  ends = @corners_in(place)
   (from, to) = (ends[0], ends[ends.size - 1])
   street = @town.street_between(from, to)
   expect words[1..words.size - 5].join(" ")
@@ -181,7 +190,8 @@ pub fn read_rows(town: Town, timed_lines: Str) -> List<Row> {
       rows.push(Row { time: town.read_time(words[0]), verb: words[1], text: words[2..].join(" ") })
     } else if line.starts_with(" ") {
       edit text = rows[rows.size - 1].text
-      text.add(if text.ends_with("-") { line.trim() } else { " {line.trim()}" })
+      is_mid_course = text.ends_with("-") and not town.has_hyphens()
+      text.add(if is_mid_course { line.trim() } else { " {line.trim()}" })
     }
   }
 

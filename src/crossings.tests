@@ -26,7 +26,9 @@ fn check_refusals(town: Town) -> Int {
     for ends in blocks {
       street = town.street_between(town.corner_named(ends[0]), town.corner_named(ends[1]))
         else panic("{ends} is no block")
-      expect [ends, ends.reversed()].any(way => message.contains("{street} {way.join("-")} "))
+      expect [ends, ends.reversed()].any(
+        way => message.contains("{street} {way.join(town.joiner())} ")
+      )
     }
 
     text.add("\n{line}")

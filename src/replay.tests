@@ -46,7 +46,9 @@ test "those towns meet every kind of row, midnight, later days, wrapping, bridge
   }
 
   expect 0 < refused < 25 and past_midnight > 25 and with_bridges > 25
-  for sign in ["WAIT", "DETOUR", "FLUSH", "REFILL", "in corner", "across", "+1d", "+2d", "-\n"] {
+  for sign in [
+    "WAIT", "DETOUR", "FLUSH", "REFILL", "in corner", "across", "+1d", "+2d", "-\n", " to\n",
+  ] {
     expect sheets.count(sign) >= 3
   }
 }

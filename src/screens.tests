@@ -20,6 +20,8 @@ table Key      | typed: Str {
   undo         | "u"
 }
 
+const end_key = "\x1b[F"
+
 // `past` has the order before each edit that hasn't been undone.
 type Foreman { town: Town, selected: Int, past: List<List<Pass>> = [] }
 
@@ -109,8 +111,21 @@ fn panel(lines: [Text], title: Str, side: Int = 0) -> List<Text> {
   })
 }
 
+// In a town with hyphens, no line ends with the start of a name that the next line goes on with.
+fn check_names_are_whole(lines: [Text], town: Town) {
+  if not town.has_hyphens() { return }
+  for at in 1..lines.size {
+    end = lines[at - 1].trim_suffix("┃").words().last() else continue
+    start = lines[at].words().first() else continue
+    expect not town.corners.any(corner => {
+      corner.name.size > end.size and "{end}{start}".starts_with(corner.name)
+    })
+  }
+}
+
 // It has the turn's rows as the sheet does, or else as much as fits of those about wet paint.
 fn check_steps_panel(lines: [Text], town: Town, turn: Turn) {
+  check_names_are_whole(lines, town)
   if lines[0].is_empty() or lines[0].get(2) == ':' {
     expect crew.read_rows(town, lines.join("\n")) == turn.rows.filter(row => row.verb != "Done")
     return
@@ -170,6 +185,7 @@ fn check_list(lines: [Text], worked: Crew, selected: Int, is_wide: Bool) {
 fn check_order_page(lines: [Text], worked: Crew, selected: Int, is_wide: Bool) {
   check_header(lines[0], worked, is_wide)
   check_list(lines, worked, selected, is_wide)
+  check_names_are_whole(lines.last_items(2), worked.town)  // A notice may take two lines.
 
   turn = worked.turns[selected]
   title: Text = if selected < worked.done { "Getting to #{selected + 1} " } else { "Getting back" }
@@ -201,6 +217,7 @@ fn check_large_map(lines: [Text], running_order: Order, selected: Int, width: In
 // However narrow the page is, its rows read as the sheet's do. The last may run off the screen.
 fn check_sheet_page(lines: [Text], worked: Crew) {
   town = worked.town
+  check_names_are_whole(lines, town)
   page = lines.map(line => line.trim_suffix("┃").trim_end()).join("\n")
   whole = printed(town)
   expect whole
@@ -247,6 +264,7 @@ fn check_screens(town: Town, first_row: Int, keys: [Key], size: (Int, Int)) {
   if worked.done > 0 { check_cones(cones_page[2..size.1 - 1], worked) }
 
   check_sheet_page(screen.after("\t")[2..size.1 - 1], worked)
+  check_names_are_whole(screen.after(end_key), town)
 }
 
 test "whatever keys are pressed, the screen agrees with a crew that follows the sheet" (
@@ -271,4 +289,9 @@ test "the same, where there are more waits than lines, and the last that's shown
 
 test "the same, where a refusal takes two lines and the list has to scroll" {
   check_screens(towns.random_town(15), each(0..9), [:reverse_pass], (60, 24))
+}
+
+test "the same, in towns whose corners have hyphens" {
+  keys: List<Key> = [:reverse_pass, :down, :reverse_pass, :down, :reverse_pass, :down]
+  check_screens(towns.random_town(u64(5 * each(0..12) + 4)), 0, keys, (each(60, 66, 72), 24))
 }

@@ -55,7 +55,9 @@ fn cells_of(frame: Frame) -> Map<Cell, (Char, Style)> {
   cells
 }
 
-fn is_label(char: Char) -> Bool { char is 'A'..='Z' | 'a'..='z' | '0'..='9' | '/' | '+' | '@' }
+fn is_label(char: Char) -> Bool {
+  char is 'A'..='Z' | 'a'..='z' | '0'..='9' | '/' | '-' | '+' | '@'
+}
 
 // Takes the map's word for where things are, and the crew's for what's wet.
 fn check_marks(frame: Frame, places: [Cell], worked: Crew, turn: Size) {

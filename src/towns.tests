@@ -31,6 +31,13 @@ pub fn in_seconds(hundredths_of_minutes: Int) -> Int { rounded_up(hundredths_of_
 
 pub fn Town.name(self, corner: Int) -> Text { @corners[corner].name }
 
+pub fn Town.has_hyphens(self) -> Bool { @corners.any(corner => corner.name.contains("-")) }
+
+// What stands between two corners wherever the crew or the foreman reads them.
+pub fn Town.joiner(self) -> Str {
+  if @has_hyphens() { " to " } else { "-" }
+}
+
 pub fn Town.corner_named(self, name: Str) -> Int {
   @corners.find_where(corner => corner.name == name) else panic("there's no corner {name}")
 }
@@ -266,6 +273,12 @@ const numbered_names = [
   "112",
 ]
 
+// Joined by hyphens, some of these would read as others. Prose would wrap inside most.
+const hyphenated_names = [
+  "1", "2ndAve/KilnLane", "Gasworks-Gate", "1-1", "Elm-and-Cathedral", "Main-1st", "1-1-1",
+  "Old-Round-House",
+]
+
 const street_names = ["Elm St", "Old Turnpike Road North", "1st Ave", "Canal"]
 const colors = ["white", "yellow", "blue"]
 
@@ -337,7 +350,8 @@ fn Town.random_tank(self, edit rng: Rng, color: Str) -> Int {
 // for days.
 pub fn random_town(seed: u64) -> Town {
   var rng = random.new(seed)
-  corners = random_corners(edit rng, if seed % 2 == 0 { numbered_names } else { corner_names })
+  plain_names = if seed % 2 == 0 { numbered_names } else { corner_names }
+  corners = random_corners(edit rng, if seed % 5 == 4 { hyphenated_names } else { plain_names })
   var town = Town {
     yard: rng.below(corners.size),
     corners,
