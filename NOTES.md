@@ -1,7 +1,7 @@
 # Notes
 
 ## Open questions
-- **May a corner's name have a hyphen?** Today it may, and the sheet joins names with hyphens too, so the block from `1-1` to `1-2` reads `1-1-1-2`. The alternatives are to refuse such names, or to join them with another sign.
+None.
 
 ## Rules that must always hold
 1. The truck never drives or paints over a line before it has dried.
@@ -27,6 +27,7 @@
 - A block starts to dry when the truck has painted to its end. It may be crossed at the very second that it's dry.
 - The truck waits only at corners, and can turn around at any of them in no time. Cones don't stop it.
 - A block's length is rounded up to a foot and its travel to a second, a pass's paint to a hundredth of a gallon, and cone times to a minute. A duration of an hour or more is shown rounded up to a minute.
+- If any corner's name has a hyphen (`-`, and no other dash), even a corner that's on no street, all of the job's corners are joined by " to " on the sheet, on the screen and in messages. Its rows then wrap only at spaces, unless a name is wider than the screen. Other jobs join corners by hyphens, and may wrap after one.
 - The map shows what's wet as the truck sets out for the selected pass. Corners that share a cell are marked wet if any of them is. A corner whose name doesn't fit is shown as `+`.
 - A time that's 24 hours or more after the start has a mark such as `+2d`, for two dates after the start's. Changes to daylight saving time are ignored.
 - A job doesn't open if a pass goes the wrong way, outlasts a full tank, can't be reached or would strand the truck. Nor does it if two corners are in one place, or a street runs exactly through a corner that it doesn't list, bridge or no bridge.

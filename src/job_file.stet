@@ -116,6 +116,7 @@ fn Draft.add_corner(edit self, text: Str) {
   }
 
   @network.corners.push(corner)
+  if name.has('-') { @network.has_hyphens = true }
 }
 
 // Names that differ only in capitals or spacing are one street's, and share its cone time.

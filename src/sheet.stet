@@ -21,10 +21,11 @@ pub table Verb | word: Str {
 // On the sheet, each part begins a new line.
 pub data Row { start: Time, verb: Verb, parts: List<Text> }
 
-// Breaks only after a space or a hyphen, since a part of a corner's name could be another corner's.
-fn wrap(text: Str, width: Int) -> List<Text> {
-  var lines = List<Text>(), line = ""
-  marked = text.replace(" ", " \n").replace("-", "-\n")
+// Breaks only after a space, or after a hyphen if no corner's name has one, since a part of a name
+// could be another corner's.
+fn wrap(night: Job, text: Str, width: Int) -> List<Text> {
+  var lines = List<Text>(), line = "", marked = text.replace(" ", " \n")
+  if not night.network.has_hyphens { marked = marked.replace("-", "-\n") }
   for piece in marked.split('\n') {
     longer = line + piece
     if not line.is_blank() and tui.display_width(longer.trim_end()) > width {
@@ -43,7 +44,7 @@ fn wrap(text: Str, width: Int) -> List<Text> {
 pub fn Row.lines(self, night: Job, width: Size) -> List<Text> {
   margin = "{clock.to_the_second(@start, night.start)}  {@verb.word.pad_end(6)}  "
   var lines = List<Text>()
-  for at, content in @parts.flat_map(part => wrap(part, width - margin.size)) {
+  for at, content in @parts.flat_map(part => wrap(night, part, width - margin.size)) {
     lines.push("{if at == 0 { margin } else { " ".repeat(margin.size) }}{content}")
   }
 

@@ -23,6 +23,7 @@ pub data Network {
   streets: List<Text> = [],
   blocks: List<Block> = [],
   bridges: Set<(Spot, Spot)> = Set(),  // Pairs of blocks that cross, one over the other.
+  has_hyphens: Bool = false,  // Whether any corner's name has one. Every row of the sheet asks.
 }
 
 // It's the fewest whole feet that reach from one corner to the other.

@@ -19,15 +19,19 @@ pub fn heading(network: Network, hops: [Hop]) -> Str {
   if north > 0 { "north" } else { "south" }
 }
 
-// Such as "east E-F-G".
+fn joined(network: Network, hops: [Hop]) -> Text {
+  network.names_along(hops).join(if network.has_hyphens { " to " } else { "-" })
+}
+
+// Such as "east E-F-G", or "east 1-1 to 1-2".
 pub fn course(network: Network, hops: [Hop]) -> Text {
-  "{heading(network, hops)} {network.names_along(hops).join("-")}"
+  "{heading(network, hops)} {joined(network, hops)}"
 }
 
 // Such as "Main St E-F".
 pub fn block(network: Network, from: CornerId, to: CornerId) -> Text {
   hop = network.hop_between(from, to) else panic("only the network's own blocks are ever named")
-  "{network.streets[hop.street]} {network.corners[from].name}-{network.corners[to].name}"
+  "{network.streets[hop.street]} {joined(network, [hop])}"
 }
 
 fn place(network: Network, spot: Spot) -> Text {
