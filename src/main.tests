@@ -319,13 +319,7 @@ test "blocks that cross without a corner are refused, and the message's bridge l
 }
 
 test "with a corner at the junction, the truck waits for the line and the cross street is coned" {
-  printed = printed_sheet(
-    crossroads
-      .replace("yard", "corner X 1100 900\nyard")
-      .replace("W - E", "W - X - E")
-      .replace("N - S", "N - X - S")
-      .replace("W E,", "W X E,")
-  )
+  printed = printed_sheet(samples.junction)
   expect printed.contains("WAIT    10m44s at N:") and printed.contains("22:18:20  Done")
   expect printed.contains("22:18  Mill Rd, once") and printed.contains("22:20  Main St, once")
 }

@@ -66,6 +66,12 @@ pub const crossroads = """
 
 pub const overpass: Text = "{crossroads}\nbridge W E over N S"
 
+pub const junction: Text = crossroads
+  .replace("yard", "corner X 1100 900\nyard")
+  .replace("W - E", "W - X - E")
+  .replace("N - S", "N - X - S")
+  .replace("W E,", "W X E,")
+
 // One pass along a street of these corners, each 400 feet east of the last.
 pub fn long_street(names: [Text]) -> Job {
   corners = List.filled_by(names.size, at => "corner {names[at]} {400 * at} 0")

@@ -155,3 +155,22 @@ test "a name that's too long for a row's margin, or for the heading's line, is s
   expect page.count(name) == sheet.text(opened.job, opened.plan).count(name)
   expect page.count("{name}-East") == sheet.text(opened.job, opened.plan).count("{name}-East")
 }
+
+// Left to itself, the screen would break these after a dash, or between any two characters.
+const breakable_names = ["本町通-1丁目", "Elm–Main-North"]
+
+test "the sheet's page keeps a name whole in any line, whatever it's written in" {
+  name = each(breakable_names)
+  opened = Order(job_file.parse(samples.junction.replace("X", name)))
+  expect sheet_page_of(opened, (each(36..60), 80)).count(name)
+    == sheet.text(opened.job, opened.plan).count(name)
+}
+
+test "so does the panel of steps, when it has room only for those about wet paint" {
+  name = each(breakable_names)
+  var state = App(Order(samples.long_street(["A", name])), "")
+  var session = ui.Session.new((each(45..70), 14))
+  session.send_keys("j")
+  panel = render(edit session, edit state).text().cut_text("│WAIT").1?.cut_text("╰").0
+  expect panel?.count(name) == 2  // The truck waits there, and the wet block ends there.
+}
