@@ -4,6 +4,7 @@ import extra/tui { Style }
 import ./app { App }
 import ./clock
 import ./cones_page
+import ./job { Job }
 import ./order { Order }
 import ./plan { Step }
 import ./sheet
@@ -140,16 +141,17 @@ fn steps_panel(running_order: Order, turn: Size) {
         for line in row.lines(night, width) { ui.label(line, style: verb_style(row.verb)) }
       }
     } else {
-      wet_rows_only(rows)
+      wet_rows_only(night, rows, width)
     }
   }))
 }
 
-fn wet_rows_only(rows: [sheet.Row]) {
+fn wet_rows_only(night: Job, rows: [sheet.Row], width: Size) {
   wet_rows = rows.filter(row => row.verb is :wait | :detour)
   if wet_rows.is_empty() { ui.label("No wet paint is in the way.", style: styles.good) }
   for row in wet_rows {
-    ui.text("{row.verb.word} {row.parts.join(" ")}", style: styles.warning)
+    text = "{row.verb.word} {row.parts.join(" ")}"
+    ui.text(sheet.with_names_whole(night, text, width), style: styles.warning)
   }
 }
 

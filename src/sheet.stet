@@ -28,8 +28,8 @@ fn wrap(night: Job, text: Str, width: Int) -> List<Text> {
   if not night.network.has_hyphens { marked = marked.replace("-", "-\n") }
   for piece in marked.split('\n') {
     longer = line + piece
-    if not line.is_blank() and tui.display_width(longer.trim_end()) > width {
-      lines.push(line.trim_end())
+    if tui.display_width(longer.trim_end()) > width {
+      if not line.is_blank() { lines.push(line.trim_end()) }
       line = piece.trim_start()
     } else {
       line = longer
@@ -38,6 +38,12 @@ fn wrap(night: Job, text: Str, width: Int) -> List<Text> {
 
   if not line.is_blank() { lines.push(line.trim_end()) }
   lines
+}
+
+// A widget that wraps text may break inside a name, so where names have hyphens, this wraps it
+// first.
+pub fn with_names_whole(night: Job, text: Str, width: Int) -> Text {
+  if night.network.has_hyphens { wrap(night, text, width).join("\n") } else { text }
 }
 
 // Later lines are indented, so that a time in the text can't be taken for a step's.

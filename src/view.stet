@@ -75,9 +75,12 @@ fn sheet_page(state: App) {
   ui.separator()
   ui.with_size((width, _) => {
     // The last column is for the scroll bar.
-    text = sheet.text(state.order.job, state.order.plan, width: max(width - 1, 0))
+    (night, room) = (state.order.job, max(width - 1, 0))
+    text = sheet.text(night, state.order.plan, width: room)
     lines = text.lines()
-    ui.scroll_list("sheet", lines.size, at => ui.text(lines[at]))
+    ui.scroll_list("sheet", lines.size, at => {
+      ui.text(sheet.with_names_whole(night, lines[at], room))
+    })
   })
 }
 
