@@ -91,7 +91,18 @@ pub fn Network.do_cross(self, one: Hop, other: Hop) -> Bool {
   @straddles(one, other) and @straddles(other, one)
 }
 
+pub spec fn Hop.is_on(self, spot: Spot) -> Bool {
+  spot is :block(low, high) and ((low, high) == (@from, @to) or (low, high) == (@to, @from))
+}
+
 pub fn Network.has_bridge(self, one: Hop, other: Hop) -> Bool {
+  // A bridge excuses its own two blocks, and no others.
+  claim if result {
+    any pair in @bridges {
+      (one.is_on(pair.0) and other.is_on(pair.1)) or (other.is_on(pair.0) and one.is_on(pair.1))
+    }
+  }
+
   @bridges.has((one.block(), other.block())) or @bridges.has((other.block(), one.block()))
 }
 
