@@ -32,7 +32,7 @@ None.
 - A time that's 24 hours or more after the start has a mark such as `+2d`, for two dates after the start's. Changes to daylight saving time are ignored.
 - A job doesn't open if a pass goes the wrong way, outlasts a full tank, can't be reached or would strand the truck. Nor does it if two corners are in one place, or a street runs exactly through a corner that it doesn't list, bridge or no bridge.
 - A street that stops short of another, however narrowly, doesn't cross it. If several crossings lack a bridge, the message names one.
-- A bridge line is refused with its line number if it's miswritten, names a corner or a block that isn't in the file, names blocks that don't cross, or marks the same two blocks as an earlier one. Unless it's miswritten, a skipped corner is reported first.
+- A bridge line is refused with its line number if it's miswritten, names a corner or a block that isn't in the file, names blocks that don't cross, or marks the same two blocks as an earlier one. A street that skips a corner is reported before any of those but a miswritten line.
 - A pass that comes back to its own line is refused, wet or dry, and has to be split in two.
 - A pass whose corner, block or tank is nowhere in the file is refused with its line number. Any line that's miswritten is reported first, since it may be the one that the pass needs.
 - Reversing a pass is refused if it would then go against a one-way block, or end in a corner that it has run through, wet or dry. Moving one is never refused.

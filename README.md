@@ -81,7 +81,7 @@ The proofs are about calls that return, so they don't rule out a panic. They sto
 - A model crew follows the printed sheet in generated towns: a grid of round numbers, where ties are common, and towns with slanted blocks, bridges, odd rates, numbered and hyphenated corners, street names typed in several ways, rows that wrap and nights that pass midnight. That tests the rules above from the job's text to the sheet's, with the headings, each flush's color, the rounding of cone times and the reasons given for waits, detours and cones.
 - The crew also tests that routes are the quickest, that no wait, flush or refill is needless, and that a job is refused for want of a route only if there's none.
 - After generated keys in such towns, the order, the times on each page, and the map's wet marks and names agree with that crew's. No move or undo is refused there, and a reversal only when NOTES.md says so. Where the map puts a corner, and the look of the screen, are tested by examples.
-- In generated towns, a job is refused for a crossing only if the two blocks that it names do cross, and it opens once each message's bridge line has been copied in.
+- In generated towns, a job is refused for a crossing only if the two blocks that it names do cross, and it opens once each message's bridge line has been copied in. A script does that on a grid of 70 by 70 corners.
 - Mistakes in a job file are tested by examples, and a street that skips a corner in several directions.
 - In generated layouts of a job file, any order is saved with only its pass lines moved, and opens again as the same order with the same sheet.
 - With a disk that fails at any call of a save, and with more edits and failures after it, the file stays whole, the next sound save works, and the order counts as saved only if the file holds it. A power cut is tested too, and so are saves among someone else's changes, which are left alone, and a save while another run is stuck in its own.

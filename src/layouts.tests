@@ -28,6 +28,9 @@ const street_by_street = """
   tank yellow 35 gal
   pass ring: yellow, C D, dry 25 min, 33 gal/mi
   street Ring: D - A
+  street Cut: A - C
+  street Cut: B - D
+  bridge A C over B D
   pass bend: yellow, C D A, dry 10 min, 33 gal/mi
   """
 

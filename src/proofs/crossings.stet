@@ -88,7 +88,7 @@ proof fn ways_to_touch(points: Points, a: Corner, b: Corner, c: Corner, d: Corne
   lies_between(d, a, b)
 }
 
-// The sweep has found these two to be in order, or has had no need to try them.
+// The sweep had no need to try these two, or has found that they need no bridge line.
 spec fn are_cleared(network: Network, one: Extent, other: Extent) -> Bool {
   other.west > one.east or one.west > other.east or not needs_bridge(network, one.hop, other.hop)
 }
