@@ -14,6 +14,10 @@ None.
 8. Any order that the screen shows can be saved, however the job file is laid out, and opens again as the same order with the same sheet.
 9. In a job that opens, two blocks touch only at a corner that both list, or at a marked bridge.
 10. Marking a bridge changes no route, time or cone.
+11. A suggestion has every pass exactly once, reverses only those marked `either way`, and is never worse than the order that it replaces.
+12. No order that's shown, printed or saved breaks a hold.
+13. A street is marked late exactly when its cones come up after its deadline.
+14. A deadline changes no route or time.
 
 ## Other rules
 - A wet line closes its whole block, in both directions, and every corner that it runs through. It stops short of its first and last corners, so those stay open.
@@ -35,7 +39,14 @@ None.
 - A bridge line is refused with its line number if it's miswritten, names a corner or a block that isn't in the file, names blocks that don't cross, or marks the same two blocks as an earlier one. A street that skips a corner is reported before any of those but a miswritten line.
 - A pass that comes back to its own line is refused, wet or dry, and has to be split in two.
 - A pass whose corner, block or tank is nowhere in the file is refused with its line number. Any line that's miswritten is reported first, since it may be the one that the pass needs.
-- Reversing a pass is refused if it would then go against a one-way block, or end in a corner that it has run through, wet or dry. Moving one is never refused.
+- Reversing a pass is refused if it would then go against a one-way block, or end in a corner that it has run through, wet or dry. Moving one is refused only if it would break a hold.
+- A deadline at the very minute of the start is 24 hours later, and is shown with `+1d`. Lateness of an hour or more is shown as other durations are, as in `1h05m`.
+- An `open` or `hold` line is refused with its line number if it's miswritten, names a street or pass that isn't in the file, holds a pass after itself, repeats a hold or gives a street a second deadline. If the order breaks several holds, the message names the first.
+- While a street is late, the top line leaves out the waits, flushes and refills unless all of it fits.
+- `o` leaves the page as it is, so `u` undoes a suggestion on any page. It undoes other edits only on the order's page.
+- Keys that are pressed during a search take effect when it ends, even Ctrl-C.
+- A search is limited by a count of its work and not by the clock, so that a job gets the same suggestion on any machine. If a job is so large that the limit comes before the search has tried all that README.md promises, the notice says so.
+- The notice after a search names the street that's late by the most.
 - Saving leaves line endings and a byte-order mark where they are. It's refused if the file has changed since it was opened or last saved, except by the program's own failed saves.
 - A save waits up to 3 seconds for another run that's saving the same job, and then fails.
 - After a save that fails or is refused, the file may hold any order. So until a save succeeds, the order counts as unsaved and `q` asks, even if the edits are undone, there were none or the file does hold the order.
