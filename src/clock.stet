@@ -16,6 +16,13 @@ pub fn parse(text: Str) -> Time? {
   Int(hour) * 3600 + Int(minute) * 60
 }
 
+// The first time after the start that the clock shows this time of day.
+pub fn first_after(start: Time, time_of_day: Time) -> Time {
+  claim start < result <= start + 24 * 3600 and (result - time_of_day) % (24 * 3600) == 0
+
+  start + day - (start - time_of_day).floor_mod(day)
+}
+
 fn hour_and_minute(time: Time) -> Text {
   "{(time % day / 3600).zero_pad(2)}:{(time / 60 % 60).zero_pad(2)}"
 }
@@ -47,6 +54,7 @@ pub fn span(seconds: Seconds) -> Text {
 
 expect parse("22:30") == 81_000 and parse("0:05") == 300
 expect ["24:00", "22:60", "22", "22:5", "-1:00", "10:30pm"].all(text => parse(text) is none)
+expect [0, 60, 120].map(time => first_after(60, time)) == [day, day + 60, 120]
 expect to_the_second(day + 3661, 81_000) == "01:01:01"
 expect [3600, 3601, day - 1].map(time => to_the_minute(time, 60)) == ["01:00", "01:01", "00:00"]
 expect to_the_minute(day + 80_999, 81_000) == "22:30+1d"

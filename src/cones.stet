@@ -1,5 +1,6 @@
 // When each street can reopen.
-import ./clock { Time }
+import ./clock { Seconds, Time }
+import ./job { Job }
 import ./plan { Step, Stripe }
 import ./streets { CornerId, Network, StreetId }
 import ./wet { Line }
@@ -124,4 +125,16 @@ pub fn schedule(network: Network, steps: [Step]) -> List<Reopening> {
 
   reopenings.sort_by(found => found.line.dry_at)
   reopenings
+}
+
+// How far the street's cone time, which is rounded up to a minute, is past its deadline.
+pub fn Reopening.lateness(self, night: Job) -> Seconds {
+  claim result >= 0 and result % 60 == 0
+  claim (result > 0) == (night.deadlines.get(@street) is some(due) and @line.dry_at > due)
+  claim if result > 0 and night.deadlines.get(@street) is some(due) {
+    due + result - 60 < @line.dry_at <= due + result
+  }
+
+  due = night.deadlines.get(@street) else return 0
+  max(@line.dry_at.round_up(60) - due, 0)
 }

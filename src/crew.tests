@@ -265,13 +265,37 @@ pub fn Crew.is_last_to_dry(self, street: Str, line: Str) -> Bool {
   })
 }
 
-// Reads lines such as "00:41  Middle, once #1 across B is dry".
+// In seconds. A street without cones or without a deadline is never late.
+pub fn Crew.lateness(self, street: Str) -> Int {
+  shown = @reopenings().get(street) else return 0
+  due = @town.deadlines.get(street) else return 0
+  if shown > due { shown - due } else { 0 }
+}
+
+pub fn Crew.total_lateness(self) -> Int { @town.deadlines.keys().sum(street => @lateness(street)) }
+
+// Reads "", "due 23:30" or "due 23:30, LATE 49m".
+pub fn Crew.check_marks(self, street: Str, marks: Str) {
+  (due, late) = marks.cut_text(", LATE ")
+  if @town.deadlines.get(street) is some(deadline) {
+    expect due.strip_prefix("due ").map(time => @town.read_time(time)) == deadline
+  } else {
+    expect marks.is_empty()
+  }
+
+  expect (late is not none) == (@lateness(street) > 0)
+  expect is_span_of(late else "0s", @lateness(street))
+}
+
+// Reads lines such as "00:41  Middle, once #1 across B is dry, due 00:45".
 fn Crew.check_cones(self, cone_lines: Str) {
   var listed = Map<Text, Int>()
   for line in cone_lines.lines() {
     (time, some(rest)) = line.cut_text("  ") else panic("{line} has no street")
     (street, some(reason)) = rest.cut_text(", once ") else panic("{line} gives no reason")
-    expect not listed.has(street) and @is_last_to_dry(street, reason.trim_suffix(" is dry"))
+    (last, some(marks)) = reason.cut_text(" is dry") else panic("{line} names no line")
+    expect not listed.has(street) and @is_last_to_dry(street, last)
+    @check_marks(street, marks.trim_prefix(", "))
     listed[street] = @town.read_time(time)
   }
 

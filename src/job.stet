@@ -1,7 +1,7 @@
 // A night's work: the streets, the truck, and the passes in the foreman's order.
 import ./clock { Seconds, Time }
 import ./rules
-import ./streets { CornerId, Hop, Network }
+import ./streets { CornerId, Hop, Network, StreetId }
 
 pub const feet_per_mile = 5280
 
@@ -12,6 +12,9 @@ pub type Gallons = Decimal(2)
 pub type Mph = Decimal(2) where 0 < it <= 1_000_000
 pub type GallonsPerMile = Decimal(2) where 0 < it <= 1_000_000
 pub type Delay = Seconds where 0 <= it <= 60_000_000
+
+// When a street has to be open again. It's a whole minute, as cone times are.
+pub type Deadline = Time where it % 60 == 0
 
 pub data Truck {
   driving_speed: Mph,
@@ -37,6 +40,7 @@ pub data Job {
   network: Network,
   truck: Truck,
   passes: List<Pass>,
+  deadlines: Map<StreetId, Deadline> = Map(),
 }
 
 // Why a pass can't be painted, wherever it comes in the order.

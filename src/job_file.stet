@@ -3,8 +3,8 @@
 import unicode
 import ./clock { Time }
 import ./crossings
-import ./job { Color, Delay, Gallons, GallonsPerMile, Job, Mph, Pass, Truck }
-import ./streets { Block, Coordinate, Corner, CornerId, Hop, Network }
+import ./job { Color, Deadline, Delay, Gallons, GallonsPerMile, Job, Mph, Pass, Truck }
+import ./streets { Block, Coordinate, Corner, CornerId, Hop, Network, StreetId }
 import ./words
 
 // `line_number` is none if the mistake is something that the file lacks.
@@ -28,6 +28,9 @@ type WrittenPass {
 // A bridge's line may be above its blocks, so they aren't looked up until the end either.
 type WrittenBridge { line_number: Int, over: [Text; 2], under: [Text; 2] }
 
+// So may a deadline's be above its street, or the start.
+type WrittenDeadline { line_number: Int, street: Text, time_of_day: Time }
+
 // What the lines so far have said.
 type Draft {
   title: Text? = none,
@@ -41,6 +44,7 @@ type Draft {
   network: Network = Network {},
   passes: List<WrittenPass> = [],
   bridges: List<WrittenBridge> = [],
+  deadlines: List<WrittenDeadline> = [],
 }
   claim @network.is_measured() and @network.has_no_twins()
 
@@ -173,6 +177,14 @@ fn Draft.add_bridge(edit self, text: Str, line_number: Int) {
   @bridges.push(WrittenBridge { line_number, over: [from, to], under: [under_from, under_to] })
 }
 
+fn Draft.add_deadline(edit self, text: Str, line_number: Int) {
+  wrong = expected("open Main St: by 23:30")
+  (street, details) = split_name(text) else fail wrong
+  ("by", time) = split_keyword(details) else fail wrong
+  time_of_day = clock.parse(time) else fail wrong
+  @deadlines.push(WrittenDeadline { line_number, street, time_of_day })
+}
+
 fn Draft.hops_along(self, corners: [Text]) -> List<Hop> {
   ids = corners.map(corner => {
     @network.find_corner(corner) else fail mistake("there's no corner {corner}")
@@ -205,6 +217,23 @@ fn Draft.mark_bridge(edit self, written: WrittenBridge) {
   @network.bridges.add((over.block(), under.block()))
 }
 
+fn Draft.look_up_deadlines(self, start: Time) -> Map<StreetId, Deadline> {
+  keys = @network.streets.map(street => street_key(street))
+  var deadlines = Map<StreetId, Deadline>()
+  for written in @deadlines {
+    line_number = written.line_number
+    street = keys.find(street_key(written.street))
+      else fail Mistake { message: "there's no street {written.street}", line_number }
+    if deadlines.has(street) {
+      fail Mistake { message: "{@network.streets[street]} already has a deadline", line_number }
+    }
+
+    deadlines[street] = clock.first_after(start, written.time_of_day)
+  }
+
+  deadlines
+}
+
 fn Draft.add_line(edit self, line: Str, line_number: Int) {
   (keyword, rest) = split_keyword(line)
 
@@ -227,6 +256,7 @@ fn Draft.add_line(edit self, line: Str, line_number: Int) {
     "street" => @add_street(rest)
     "bridge" => @add_bridge(rest, line_number)
     "pass" => @add_pass(rest, line_number)
+    "open" => @add_deadline(rest, line_number)
     else => fail mistake("a line can't begin with \"{keyword}\"")
   }
 }
@@ -288,9 +318,11 @@ pub fn parse(text: Str) -> Job {
   }
 
   check_for_unmarked_crossings(draft.network)
+  start = draft.start else fail missing("start 22:00")
+  deadlines = draft.look_up_deadlines(start)
   Job {
     title: draft.title else "Striping",
-    start: draft.start else fail missing("start 22:00"),
+    start,
     yard: draft.yard else fail missing("yard A"),
     network: draft.network,
     truck: Truck {
@@ -301,6 +333,7 @@ pub fn parse(text: Str) -> Job {
       tanks: draft.tanks,
     },
     passes,
+    deadlines,
   }
 }
 

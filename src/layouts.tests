@@ -21,6 +21,7 @@ const street_by_street = """
 
   corner C 1100 900
   street Hill: B > C
+  open hill: by 22:05
   pass hill: white, B C, dry 5 min, 4.2 gal/mi
   # pass old: white, C B, dry 5 min, 4.2 gal/mi
   corner D 0 900

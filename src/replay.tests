@@ -27,7 +27,21 @@ test "the same, in a town with a one-way ring" (yard: GridCorner, sketches: List
 
 test "the same, in towns with no round numbers" (seed: u64) { check(towns.random_town(seed)) }
 
-// Otherwise the test above could pass without trying them.
+test "a deadline a minute before, at or after a cone time marks just the late streets" (seed: u64) {
+  town = towns.random_town(seed)
+  if not crew.is_possible(town) { return }
+  night = job_file.parse(town.job_text())
+  var strict = town.with_deadlines(seed)
+  for street, shown in crew.follow(town, sheet.text(night, plan.make(night))).reopenings() {
+    due = shown + 60 * (Int(seed % 3) - 1)
+    if town.start < due <= town.start + 86_400 { strict.deadlines[street] = due }
+  }
+
+  check(strict)
+  expect plan.make(job_file.parse(strict.job_text())) == plan.make(night)
+}
+
+// Otherwise the tests above could pass without trying them.
 test "those towns meet every kind of row, midnight, later days, wrapping, bridges and dead ends" {
   var sheets = "", refused = 0, past_midnight = 0, with_bridges = 0
   for seed in 0..100 {

@@ -4,6 +4,14 @@ import ./job_file
 
 pub const old_town: Str = embed "../examples/old-town.job"
 
+// The example's first five passes. This has 43 lines.
+pub const short_job: Text = old_town.lines()[..43].join("\n") + "\n"
+
+pub const main_st_due: Text = "open main  st: by 23:20\n{short_job}"
+
+pub const three_due: Text =
+  "{short_job}open Canal St: by 23:20\nopen Main St: by 00:10\nopen Elm St: by 22:05\n"
+
 // Each block is a mile, which takes two minutes to drive and ten to paint. This has 20 lines.
 //
 //     A - B - C

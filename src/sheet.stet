@@ -123,7 +123,9 @@ pub fn text(night: Job, planned: Plan, width: Size = page_width) -> Text {
   for reopening in cones.schedule(night.network, planned.steps) {
     time = clock.to_the_minute(reopening.line.dry_at, night.start)
     street = night.network.streets[reopening.street]
-    page.add("{time}  {street}, once {words.last_line(night.network, reopening)} is dry\n")
+    page.add("{time}  {street}, once {words.last_line(night.network, reopening)} is dry")
+    for mark in words.deadline_marks(night, reopening) { page.add(", {mark}") }
+    page.add("\n")
   }
 
   page

@@ -21,6 +21,7 @@ pub data Town {
   refill: Int,
   tanks: Map<Text, Int>,
   passes: List<Pass> = [],
+  deadlines: Map<Text, Int> = Map(),  // Seconds since the midnight before the start.
 }
 
 pub fn decimal(hundredths: Int) -> Text { "{hundredths / 100}.{(hundredths % 100).zero_pad(2)}" }
@@ -141,6 +142,11 @@ pub fn Town.job_text(self) -> Text {
     """
 
   text.add(@bridge_lines().join(""))
+  for street, due in @deadlines {
+    time = "{due / 3600 % 24}:{(due / 60 % 60).zero_pad(2)}"
+    text.add("open {street.upper_ascii().replace(" ", "  ")}: by {time}\n")
+  }
+
   for color, capacity in @tanks { text.add("tank {color} {decimal(capacity)} gal\n") }
   for corner in @corners {
     text.add("corner {corner.name} {corner.east} {corner.north}\n")
@@ -367,5 +373,16 @@ pub fn random_town(seed: u64) -> Town {
   town.add_random_blocks(edit rng)
   for _ in 0..rng.below(9) { town.add_random_pass(edit rng) }
   for color in colors { town.tanks[color] = town.random_tank(edit rng, color) }
+  town
+}
+
+// Gives some streets deadlines, most of them in the night's first hours.
+pub fn Town.with_deadlines(self, seed: u64) -> Town {
+  var town = copy self, rng = random.new(seed)
+  for street in Set.of(@blocks.map(block => block.street)) {
+    minutes = [1440, rng.between(1, 1440), rng.between(1, 240), rng.between(1, 60)][rng.below(4)]
+    if rng.below(4) > 0 { town.deadlines[street] = @start + 60 * minutes }
+  }
+
   town
 }

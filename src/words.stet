@@ -54,6 +54,15 @@ pub fn last_line(network: Network, reopening: Reopening) -> Text {
   "#{reopening.line.pass + 1} across {network.corners[corner].name}"
 }
 
+// Such as "due 23:30" and "LATE 49m". There are none if the street has no deadline.
+pub fn deadline_marks(night: Job, reopening: Reopening) -> List<Text> {
+  due = night.deadlines.get(reopening.street) else return []
+  var marks: List<Text> = ["due {clock.to_the_minute(due, night.start)}"]
+  lateness = reopening.lateness(night)
+  if lateness > 0 { marks.push("LATE {clock.span(lateness)}") }
+  marks
+}
+
 pub fn totals(planned: Plan) -> Text {
   flushes = planned.steps.count(step => step.action is :flush(_)).with_noun("flush", "flushes")
   refills = planned.steps.count(step => step.action is :refill).with_noun("refill", "refills")
