@@ -2,6 +2,8 @@
 import extra/term_ui as ui
 import extra/tui
 import ./clock
+import ./cones { Reopening }
+import ./job { Job }
 import ./order { Order }
 import ./styles
 import ./words
@@ -13,20 +15,36 @@ const columns = [
   ui.TableColumn { title: "Since the start" },
 ]
 
+fn deadline_style(night: Job, reopening: Reopening) -> tui.Style {
+  if reopening.lateness(night) > 0 { styles.warning } else { styles.good }
+}
+
 pub fn show(running_order: Order, edit selected: Size) {
   (night, reopenings) = (running_order.job, running_order.reopenings)
   last = reopenings.last()
     else return ui.panel("", height: :fill, children: () => ui.label("No street needs cones."))
-  selected = ui.table_list("cones", columns, reopenings.size, selected, (row, column) => {
+
+  // The deadlines get all the room that they need, since a part of one could be misread.
+  deadlines = reopenings.map(reopening => words.deadline_marks(night, reopening).join(", "))
+  var shown = copy columns[..]
+  if deadlines.map(text => text.size).max() is some(widest) and widest > 0 {
+    shown.push(ui.TableColumn { title: "Deadline", width: :fixed(widest) })
+  }
+
+  selected = ui.table_list("cones", shown, reopenings.size, selected, (row, column) => {
     reopening = reopenings[row]
     match column {
       0 => ui.label(clock.to_the_minute(reopening.line.dry_at, night.start))
       1 => ui.label(night.network.streets[reopening.street])
       2 => ui.label(words.last_line(night.network, reopening))
-      else => ui.progress_bar(
+      3 => ui.progress_bar(
         reopening.line.dry_at - night.start,
         last.line.dry_at - night.start,
         styles.stop,
+      )
+      else => ui.label(
+        deadlines[row],
+        style: if row == selected { tui.Style {} } else { deadline_style(night, reopening) },
       )
     }
   })
@@ -39,10 +57,15 @@ pub fn panel(running_order: Order, selected_pass: Size) {
     for reopening in running_order.reopenings {
       time = clock.to_the_minute(reopening.line.dry_at, night.start)
       style = if reopening.line.pass == selected_pass { styles.stop } else { tui.Style {} }
-      ui.label(
-        "{time} {night.network.streets[reopening.street]} #{reopening.line.pass + 1}",
-        style: style,
-      )
+      text = "{time} {night.network.streets[reopening.street]} #{reopening.line.pass + 1}"
+
+      // There's room for one mark, and a long name gives way to it.
+      ui.row(gap: 1, () => {
+        ui.label(text, style: style, width: :fill)
+        if words.deadline_marks(night, reopening).last() is some(mark) {
+          ui.label(mark, style: deadline_style(night, reopening))
+        }
+      })
     }
   })
 }

@@ -1,4 +1,5 @@
 // The running order as the foreman edits it, always with the plan that goes with it.
+import ./clock { Seconds }
 import ./cones { Reopening }
 import ./job { Job, Pass }
 import ./plan { Plan, Refusal }
@@ -50,6 +51,8 @@ pub fn Order.new(take night: Job) -> Order {
   reopenings = cones.schedule(night.network, planned.steps)
   Order { job: night, plan: planned, reopenings }
 }
+
+pub fn Order.lateness(self) -> Seconds { @reopenings.sum(found => found.lateness(@job)) }
 
 // An edit that can't be planned is refused, and changes nothing.
 pub fn Order.apply(edit self, change: Edit) {

@@ -77,7 +77,11 @@ fn check_header(line: Str, worked: Crew, is_wide: Bool) {
   expect word_after(line, "Back ").map(time => town.read_time(time)) == worked.now.round_up(60)
   expect word_after(line, "All open ").map(time => town.read_time(time))
     == worked.reopenings().values().max()
-  if is_wide { worked.check_totals(line) }
+  expect is_span_of(word_after(line, "Late ") else "0s", worked.total_lateness())
+  expect line.contains("Late") == (worked.total_lateness() > 0)
+  if is_wide and (worked.total_lateness() == 0 or line.contains("waiting")) {
+    worked.check_totals(line)
+  }
 }
 
 // Reads what follows a pass's color, as in "west 15m 22:49:01 flush detour+wait 7m36s".
@@ -167,6 +171,8 @@ fn check_cones(lines: [Text], worked: Crew) {
     street = reopenings.keys().first_where(name => rest.trim().starts_with(name.first_bytes(5)))
       else panic("{line} names no street")
     expect worked.town.read_time(time) == times[at] and reopenings[street] == times[at]
+    expect is_span_of(word_after(line, "LATE ") else "0s", worked.lateness(street))
+    expect line.contains("LATE") == (worked.lateness(street) > 0)
   }
 }
 
@@ -294,4 +300,10 @@ test "the same, where a refusal takes two lines and the list has to scroll" {
 test "the same, in towns whose corners have hyphens" {
   keys: List<Key> = [:reverse_pass, :down, :reverse_pass, :down, :reverse_pass, :down]
   check_screens(towns.random_town(u64(5 * each(0..12) + 4)), 0, keys, (each(60, 66, 72), 24))
+}
+
+test "the same, in towns with deadlines" {
+  seed = u64(each(0..20))
+  town = towns.random_town(seed).with_deadlines(seed)
+  check_screens(town, 1, [:later, :reverse_pass, :earlier, :undo], (each(80, 120), 30))
 }

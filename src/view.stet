@@ -52,22 +52,25 @@ fn quit_dialog(edit state: App, perform: fn(edit App, Request)) {
 
 fn header(state: App, width: Size) {
   (night, planned) = (state.order.job, state.order.plan)
-  back = clock.to_the_minute(planned.end, night.start)
-  ui.row(gap: 2, () => {
-    ui.label(
-      "{if state.is_saved() { "" } else { "*" }}{night.title}",
-      style: styles.strong,
-      width: :fill,
-    )
-    ui.label("Back {back}", style: styles.strong)
-    if state.order.reopenings.last() is some(last) {
-      ui.label(
-        "All open {clock.to_the_minute(last.line.dry_at, night.start)}",
-        style: styles.strong,
-      )
-    }
+  title = "{if state.is_saved() { "" } else { "*" }}{night.title}"
+  var times: List<Text> = ["Back {clock.to_the_minute(planned.end, night.start)}"]
+  if state.order.reopenings.last() is some(last) {
+    times.push("All open {clock.to_the_minute(last.line.dry_at, night.start)}")
+  }
 
-    if width >= 80 { ui.label(words.totals(planned)) }
+  lateness = state.order.lateness()
+  (late, totals) = ("Late {clock.span(lateness)}", words.totals(planned))
+  least_for_totals = if lateness == 0 {
+    80
+  } else {
+    max(80, tui.display_width("{title}  {times.join("  ")}  {late}  {totals}"))
+  }
+
+  ui.row(gap: 2, () => {
+    ui.label(title, style: styles.strong, width: :fill)
+    for time in times { ui.label(time, style: styles.strong) }
+    if lateness > 0 { ui.label(late, style: styles.warning) }
+    if width >= least_for_totals { ui.label(totals) }
   })
 }
 

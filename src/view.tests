@@ -6,9 +6,9 @@ import ./samples
 const down = "\x1b[B"
 const end = "\x1b[F"
 
-fn old_town() -> App {
-  App(Order(job_file.parse(samples.old_town)), samples.old_town)
-}
+fn open(text: Str) -> App { App(Order(job_file.parse(text)), text) }
+
+fn old_town() -> App { open(samples.old_town) }
 
 fn render(edit session: ui.Session, edit state: App) -> tui.Frame {
   session.render((edit provider) => with ui.View = edit provider {
@@ -16,17 +16,17 @@ fn render(edit session: ui.Session, edit state: App) -> tui.Frame {
   })
 }
 
-fn after(keys: Str) -> (App, tui.Frame) {
-  var state = old_town(), session = ui.Session.new((80, 24))
+fn after(keys: Str, job: Str = samples.old_town) -> (App, tui.Frame) {
+  var state = open(job), session = ui.Session.new((80, 24))
   session.send_keys(keys)
   frame = render(edit session, edit state)
   (state, frame)
 }
 
-fn screen_after(keys: Str) -> Text { after(keys).1.text() }
+fn screen_after(keys: Str, job: Str = samples.old_town) -> Text { after(keys, job).1.text() }
 
-fn selection_after(keys: Str) -> Text {
-  ui.highlighted_text(after(keys).1).words().list().join(" ")
+fn selection_after(keys: Str, job: Str = samples.old_town) -> Text {
+  ui.highlighted_text(after(keys, job).1).words().list().join(" ")
 }
 
 test "the list shows each pass, and what the truck meets on its way there" {
@@ -173,4 +173,49 @@ test "so does the panel of steps, when it has room only for those about wet pain
   session.send_keys("j")
   panel = render(edit session, edit state).text().cut_text("│WAIT").1?.cut_text("╰").0
   expect panel?.count(name) == 2  // The truck waits there, and the wet block ends there.
+}
+
+fn line_with(screen: Str, text: Str) -> Text {
+  line = screen.lines().first_where(line => line.contains(text)) else panic("{screen} lacks {text}")
+  line.words().list().join(" ")
+}
+
+test "a late street is marked in the panel and on the cones page, and the top line has the total" {
+  screen = screen_after("", samples.main_st_due)
+  expect screen.lines()[0].contains("All open 00:11  Late 49m")
+  expect line_with(screen, "00:09 Main St").ends_with("00:09 Main St #5 LATE 49m│")
+  expect line_with(screen_after("\t", samples.main_st_due), "Main St")
+    .ends_with(" due 23:20, LATE 49m")
+}
+
+test "streets that are on time show their deadlines, and nothing says late" {
+  screen = screen_after(each("", "\t"), samples.three_due)
+  expect screen.contains("due 23:20") and screen.contains("due 00:10")
+  expect not screen.lower_ascii().contains("late")
+  expect screen.lines()[0] == screen_after("", samples.short_job).lines()[0]
+}
+
+test "long names and long nights don't cut the lateness short, or the sign of an unsaved order" {
+  job = samples.main_st_due
+    .replace("Old Town", "Old Town ".repeat(each(1, 20)))
+    .replace("street Main St", "street Martin Luther King Boulevard")
+    .replace("main  st", "martin luther king boulevard")
+    .replace("dry 25 min", "dry 9000 min")
+  (state, frame) = after("J", job)
+  late = clock.span(state.order.lateness())
+  expect late.size == 7 and frame.text().starts_with("*Old Town")
+  expect frame.text().lines()[0].ends_with("Late {late}")
+  expect frame.text().contains("LATE {late}│") and screen_after("J\t", job).contains("LATE {late}")
+}
+
+test "a panel that's too short for every street still has the whole mark on its last row" {
+  streets = ["Elm St", "Main St", "Canal St", "1st Ave", "2nd Ave", "3rd Ave", "4th Ave"]
+  job = samples.old_town + streets.map(street => "open {street}: by 23:00\n").join("")
+  var state = open(job), session = ui.Session.new((80, each(18, 21, 24)))
+  rows = render(edit session, edit state)
+    .text()
+    .lines()
+    .filter_map(line => { line.cut_text("LATE ").1.map(rest => copy rest) })
+
+  expect rows.size >= 3 and rows.all(rest => rest.contains("m"))
 }
