@@ -33,6 +33,9 @@ pub data Pass {
   rate: GallonsPerMile,
 } where hops.size > 0
 
+// Keeps one pass somewhere after another. Both are given by name.
+pub data Hold { pass: Text, after: Text }
+
 pub data Job {
   title: Text,
   start: Time,
@@ -41,6 +44,7 @@ pub data Job {
   truck: Truck,
   passes: List<Pass>,
   deadlines: Map<StreetId, Deadline> = Map(),
+  holds: List<Hold> = [],
 }
 
 // Why a pass can't be painted, wherever it comes in the order.
@@ -78,6 +82,21 @@ pub fn Pass.reversed(self) -> Pass {
   claim result.is_reverse_of(self)
 
   Pass { ..self, hops: @hops.reversed().map(hop => hop.reversed()) }
+}
+
+pub spec fn Hold.is_kept_by(self, passes: [Pass]) -> Bool {
+  every at, held in passes {
+    every other, leader in passes {
+      if held.name == @pass and leader.name == @after { other < at }
+    }
+  }
+}
+
+pub fn Hold.is_broken_by(self, passes: [Pass]) -> Bool {
+  claim result == not @is_kept_by(passes)
+
+  held = passes.find_where(pass => pass.name == @pass) else return false
+  passes[held..].any(pass => pass.name == @after)
 }
 
 pub spec fn Job.can_paint(self, pass: Pass) -> Bool {

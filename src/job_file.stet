@@ -3,7 +3,7 @@
 import unicode
 import ./clock { Time }
 import ./crossings
-import ./job { Color, Deadline, Delay, Gallons, GallonsPerMile, Job, Mph, Pass, Truck }
+import ./job { Color, Deadline, Delay, Gallons, GallonsPerMile, Hold, Job, Mph, Pass, Truck }
 import ./streets { Block, Coordinate, Corner, CornerId, Hop, Network, StreetId }
 import ./words
 
@@ -28,8 +28,9 @@ type WrittenPass {
 // A bridge's line may be above its blocks, so they aren't looked up until the end either.
 type WrittenBridge { line_number: Int, over: [Text; 2], under: [Text; 2] }
 
-// So may a deadline's be above its street, or the start.
+// Nor are a deadline's street and a hold's passes.
 type WrittenDeadline { line_number: Int, street: Text, time_of_day: Time }
+type WrittenHold { line_number: Int, hold: Hold }
 
 // What the lines so far have said.
 type Draft {
@@ -45,6 +46,7 @@ type Draft {
   passes: List<WrittenPass> = [],
   bridges: List<WrittenBridge> = [],
   deadlines: List<WrittenDeadline> = [],
+  holds: List<WrittenHold> = [],
 }
   claim @network.is_measured() and @network.has_no_twins()
 
@@ -185,6 +187,15 @@ fn Draft.add_deadline(edit self, text: Str, line_number: Int) {
   @deadlines.push(WrittenDeadline { line_number, street, time_of_day })
 }
 
+fn Draft.add_hold(edit self, text: Str, line_number: Int) {
+  wrong = expected("hold Main edge: after Main center")
+  (pass, details) = split_name(text) else fail wrong
+  ("after", after) = split_keyword(details) else fail wrong
+  if after.is_empty() { fail wrong }
+  if after == pass { fail mistake("{pass} can't be held after itself") }
+  @holds.push(WrittenHold { line_number, hold: Hold { pass, after } })
+}
+
 fn Draft.hops_along(self, corners: [Text]) -> List<Hop> {
   ids = corners.map(corner => {
     @network.find_corner(corner) else fail mistake("there's no corner {corner}")
@@ -234,6 +245,31 @@ fn Draft.look_up_deadlines(self, start: Time) -> Map<StreetId, Deadline> {
   deadlines
 }
 
+fn Draft.look_up_holds(self, passes: [Pass]) -> List<Hold> {
+  names = Set.of(passes.map(pass => pass.name))
+  var holds = Set<Hold>()
+  for WrittenHold { line_number, hold } in @holds {
+    for name in [hold.pass, hold.after] {
+      if not names.has(name) {
+        fail Mistake { message: "there's no pass {name}", line_number }
+      }
+    }
+
+    if holds.has(hold) {
+      fail Mistake { message: "an earlier line already gives that hold", line_number }
+    }
+
+    holds.add(hold)
+  }
+
+  if @holds.first_where(written => written.hold.is_broken_by(passes)) is some(broken) {
+    message = "{words.hold(broken.hold)}, but comes before it"
+    fail Mistake { message, line_number: broken.line_number }
+  }
+
+  holds.keys()
+}
+
 fn Draft.add_line(edit self, line: Str, line_number: Int) {
   (keyword, rest) = split_keyword(line)
 
@@ -257,6 +293,7 @@ fn Draft.add_line(edit self, line: Str, line_number: Int) {
     "bridge" => @add_bridge(rest, line_number)
     "pass" => @add_pass(rest, line_number)
     "open" => @add_deadline(rest, line_number)
+    "hold" => @add_hold(rest, line_number)
     else => fail mistake("a line can't begin with \"{keyword}\"")
   }
 }
@@ -320,6 +357,7 @@ pub fn parse(text: Str) -> Job {
   check_for_unmarked_crossings(draft.network)
   start = draft.start else fail missing("start 22:00")
   deadlines = draft.look_up_deadlines(start)
+  holds = draft.look_up_holds(passes)
   Job {
     title: draft.title else "Striping",
     start,
@@ -334,6 +372,7 @@ pub fn parse(text: Str) -> Job {
     },
     passes,
     deadlines,
+    holds,
   }
 }
 

@@ -23,6 +23,7 @@ const street_by_street = """
   street Hill: B > C
   open hill: by 22:05
   pass hill: white, B C, dry 5 min, 4.2 gal/mi
+  hold bend: after mill
   # pass old: white, C B, dry 5 min, 4.2 gal/mi
   corner D 0 900
   street Ring: C - D
@@ -63,6 +64,13 @@ fn corners_come_first(lines: [Text]) -> Bool {
   true
 }
 
+fn keeps_the_hold(lines: [Text]) -> Bool {
+  lines
+      .first_where(line => line.starts_with("pass mill") or line.starts_with("pass bend"))
+      ?.starts_with("pass mill")
+    == true
+}
+
 fn Layout.style_at(self, at: Size) -> Style {
   if @styles.is_empty() {
     return Style { is_indented: false, has_tab: false, has_comment: false, has_cr: false }
@@ -78,7 +86,7 @@ fn Layout.lines(self) -> List<Text> {
     var moved = copy lines
     line = moved.remove(step.from % lines.size)
     moved.insert(step.to % lines.size, line)
-    if corners_come_first(moved) { lines = moved }
+    if corners_come_first(moved) and keeps_the_hold(moved) { lines = moved }
   }
 
   for at, edit line in lines {

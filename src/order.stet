@@ -40,11 +40,20 @@ pub type Order {
     and cones.ends_with_latest(@reopenings)
   claim every found in @reopenings { cones.is_prompt(@job.network, @plan.steps, found) }
   claim every pass in @job.passes { @job.can_paint(pass) }
+  claim every hold in @job.holds { hold.is_kept_by(@job.passes) }
 
 pub fn Order.new(take night: Job) -> Order {
   claim if succeeds { identical(result.job, old night) }
   claim if fails Refusal.bad_pass(pass, _) {
     (old night).passes.has(pass) and not (old night).can_paint(pass)
+  }
+
+  claim if fails Refusal.broken_hold(hold) {
+    (old night).holds.has(hold) and not hold.is_kept_by((old night).passes)
+  }
+
+  if night.holds.first_where(hold => hold.is_broken_by(night.passes)) is some(broken) {
+    fail Refusal.broken_hold(broken)
   }
 
   planned = plan.make(night)
@@ -54,13 +63,21 @@ pub fn Order.new(take night: Job) -> Order {
 
 pub fn Order.lateness(self) -> Seconds { @reopenings.sum(found => found.lateness(@job)) }
 
-// An edit that can't be planned is refused, and changes nothing.
+// An edit that breaks a hold or can't be planned is refused, and changes nothing.
 pub fn Order.apply(edit self, change: Edit) {
   claim if fails { identical(self, old self) }
   claim if fails Refusal.bad_pass(pass, _) {
     change is :reverse_pass(reversed)
       and pass.is_reverse_of(@job.passes[reversed])
       and not @job.can_paint(pass)
+  }
+
+  // A hold refuses only a move that exchanges its own two passes.
+  claim if fails Refusal.broken_hold(hold) {
+    @job.holds.has(hold)
+      and change is :swap_with_next(first)
+      and @job.passes[first].name == hold.after
+      and @job.passes[first + 1].name == hold.pass
   }
 
   claim identical(@job, Job { ..old @job, passes: @job.passes })

@@ -1,6 +1,6 @@
 // Turns the foreman's order into timed steps, from the yard and back to it.
 import ./clock { Seconds, Time }
-import ./job { Color, Fault, Gallons, Job, Pass }
+import ./job { Color, Fault, Gallons, Hold, Job, Pass }
 import ./route { Trip }
 import ./rules
 import ./streets { CornerId, Hop, Spot }
@@ -30,7 +30,7 @@ pub spec fn are_in_turn(steps: [Step]) -> Bool {
   }
 }
 
-pub type Refusal = bad_pass(Pass, Fault) | no_route(CornerId, CornerId)
+pub type Refusal = bad_pass(Pass, Fault) | no_route(CornerId, CornerId) | broken_hold(Hold)
 
 // The night so far, and the state that it leaves the truck in.
 type Shift {

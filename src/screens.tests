@@ -46,6 +46,7 @@ fn Foreman.press(edit self, key: Key) -> Bool {
   }
 
   if key is :later | :earlier and @selected != row { @town.passes.swap(row, @selected) }
+  if not @town.keeps_holds(@town.passes) { (@town.passes, @selected) = (before, row) }
   is_changed = @town.passes != before
   if is_changed and key is not :undo { @past.push(before) }
   is_changed
@@ -306,4 +307,9 @@ test "the same, in towns with deadlines" {
   seed = u64(each(0..20))
   town = towns.random_town(seed).with_deadlines(seed)
   check_screens(town, 1, [:later, :reverse_pass, :earlier, :undo], (each(80, 120), 30))
+}
+
+test "the same, in towns with holds" (seed: u64, first_row: u8, keys: Keys) {
+  town = towns.random_town(seed).with_holds(seed)
+  check_screens(town, first_row, [Key.later, Key.later] + keys, (80, 30))
 }

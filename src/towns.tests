@@ -22,6 +22,7 @@ pub data Town {
   tanks: Map<Text, Int>,
   passes: List<Pass> = [],
   deadlines: Map<Text, Int> = Map(),  // Seconds since the midnight before the start.
+  holds: List<(Text, Text)> = [],     // The first pass has to come after the second.
 }
 
 pub fn decimal(hundredths: Int) -> Text { "{hundredths / 100}.{(hundredths % 100).zero_pad(2)}" }
@@ -147,6 +148,7 @@ pub fn Town.job_text(self) -> Text {
     text.add("open {street.upper_ascii().replace(" ", "  ")}: by {time}\n")
   }
 
+  for (held, leader) in @holds { text.add("hold {held}: after {leader}\n") }
   for color, capacity in @tanks { text.add("tank {color} {decimal(capacity)} gal\n") }
   for corner in @corners {
     text.add("corner {corner.name} {corner.east} {corner.north}\n")
@@ -385,4 +387,29 @@ pub fn Town.with_deadlines(self, seed: u64) -> Town {
   }
 
   town
+}
+
+// Holds some passes after earlier ones.
+pub fn Town.with_holds(self, seed: u64) -> Town {
+  var town = copy self, rng = random.new(seed)
+  for at, pass in @passes {
+    for leader in @passes[..at] {
+      if rng.below(@passes.size + 1) == 0 { town.holds.push((pass.name, leader.name)) }
+    }
+  }
+
+  town
+}
+
+pub fn Town.keeps_holds(self, passes: [Pass]) -> Bool {
+  var painted = Set<Text>()
+  for pass in passes {
+    if @holds.any(((held, leader)) => held == pass.name and not painted.has(leader)) {
+      return false
+    }
+
+    painted.add(pass.name)
+  }
+
+  true
 }

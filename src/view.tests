@@ -219,3 +219,15 @@ test "a panel that's too short for every street still has the whole mark on its 
 
   expect rows.size >= 3 and rows.all(rest => rest.contains("m"))
 }
+
+test "a move that would break a hold is refused, and there's nothing to undo" {
+  (state, frame) = after(each("J", "jK"), samples.second_held)
+  expect frame.text().contains("Refused: 2nd center is held after Main center.")
+  expect state.order == open(samples.second_held).order and state.edits.is_empty()
+}
+
+test "a pass with several holds moves freely until it meets any of them" {
+  job = "hold 3rd center: after Main center\nhold 3rd center: after 2nd center\n{samples.short_job}"
+  expect selection_after("jjjjKKKK", job).starts_with("3 3rd center")
+  expect screen_after("JjjjKKK", job).contains("Refused: 3rd center is held after Main center.")
+}

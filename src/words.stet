@@ -1,7 +1,7 @@
 // The phrases that the screen and the crew's sheet share.
 import ./clock
 import ./cones { Reopening }
-import ./job { Job, Pass }
+import ./job { Hold, Job, Pass }
 import ./plan { Plan, Refusal }
 import ./streets { CornerId, Hop, Network, Spot }
 import ./wet { Conflict }
@@ -80,10 +80,13 @@ fn fault(network: Network, pass: Pass, reason: job.Fault) -> Text {
   }
 }
 
+pub fn hold(rule: Hold) -> Text { "{rule.pass} is held after {rule.after}" }
+
 pub fn refusal(network: Network, reason: Refusal) -> Text {
   match reason {
     :bad_pass(pass, why) => "{pass.name} {fault(network, pass, why)}"
     :no_route(from, to) =>
       "no legal route leads from {network.corners[from].name} to {network.corners[to].name}"
+    :broken_hold(rule) => hold(rule)
   }
 }
