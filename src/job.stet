@@ -31,6 +31,7 @@ pub data Pass {
   hops: List<Hop>,
   drying_time: Delay,
   rate: GallonsPerMile,
+  is_either_way: Bool = false,  // Whether a suggestion may reverse it.
 } where hops.size > 0
 
 // Keeps one pass somewhere after another. Both are given by name.
@@ -74,6 +75,7 @@ pub fn Pass.paint(self) -> Gallons {
 // The same line in the same paint, run from its other end.
 pub spec fn Pass.is_reverse_of(self, other: Pass) -> Bool {
   (@name, @color, @drying_time, @rate) == (other.name, other.color, other.drying_time, other.rate)
+    and @is_either_way == other.is_either_way
     and @hops.size == other.hops.size
     and every at, hop in @hops { hop.is_reverse_of(other.hops[@hops.size - 1 - at]) }
 }

@@ -23,6 +23,7 @@ type WrittenPass {
   corners: List<Text>,
   drying_time: Delay,
   rate: GallonsPerMile,
+  is_either_way: Bool,
 } where corners.size >= 2
 
 // A bridge's line may be above its blocks, so they aren't looked up until the end either.
@@ -157,7 +158,10 @@ fn Draft.add_street(edit self, text: Str) {
 fn Draft.add_pass(edit self, text: Str, line_number: Int) {
   wrong = expected("pass Main center: yellow, A B C, dry 20 min, 16.5 gal/mi")
   (name, details) = split_name(text) else fail wrong
-  [color, course, drying, rate] = details.split(',').map(part => part.trim()) else fail wrong
+  var fields = details.split(',').map(part => part.trim())
+  is_either_way = fields.size == 5 and split_keyword(fields[4]) is ("either", "way")
+  if is_either_way { fields.truncate(4) }
+  [color, course, drying, rate] = fields else fail wrong
   ("dry", minutes) = split_keyword(drying) else fail wrong
   if @passes.any(pass => pass.name == name) { fail mistake("there's already a pass named {name}") }
 
@@ -170,6 +174,7 @@ fn Draft.add_pass(edit self, text: Str, line_number: Int) {
     corners,
     drying_time: parse_minutes(minutes),
     rate: GallonsPerMile.units(parse_positive(rate, "gal/mi")),
+    is_either_way,
   })
 }
 
@@ -212,9 +217,9 @@ fn Draft.hops_along(self, corners: [Text]) -> List<Hop> {
 }
 
 fn Draft.look_up(self, written: WrittenPass) -> Pass {
-  WrittenPass { name, color, corners, drying_time, rate, .. } = written
+  WrittenPass { name, color, corners, drying_time, rate, is_either_way, .. } = written
   if not @tanks.has(color) { fail mistake("there's no {color} tank") }
-  Pass { name, color, hops: @hops_along(corners), drying_time, rate }
+  Pass { name, color, hops: @hops_along(corners), drying_time, rate, is_either_way }
 }
 
 fn Draft.mark_bridge(edit self, written: WrittenBridge) {

@@ -104,6 +104,16 @@ test "a street in any direction can't skip a corner, and may pass beside or stop
   }
 }
 
+test "a pass's line may end with the mark \"either way\", and with nothing else" {
+  pass = "a: white, A B, dry 1 min, 1 gal/mi"
+  plain = samples.six_corners_job([pass]).passes[0]
+  marked = samples.six_corners_job([pass + each(", either way", ",either  way  # a, b")]).passes[0]
+  expect not plain.is_either_way and marked == Pass { ..plain, is_either_way: true }
+  for ending in [",", ", either", ", one way", " either way", ", either way, either way"] {
+    expect samples.six_corners_job([pass + ending]) fails Mistake { line_number: 21, .. }
+  }
+}
+
 test "two passes can't share a name" {
   pass = "a: white, A B, dry 1 min, 1 gal/mi"
   expect samples.six_corners_job([pass, pass]) fails Mistake {

@@ -28,7 +28,7 @@ const street_by_street = """
   corner D 0 900
   street Ring: C - D
   tank yellow 35 gal
-  pass ring: yellow, C D, dry 25 min, 33 gal/mi
+  pass ring: yellow, C D, dry 25 min, 33 gal/mi, either way
   street Ring: D - A
   street Cut: A - C
   street Cut: B - D
