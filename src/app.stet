@@ -1,7 +1,7 @@
 // The state of the interface, and what the foreman can do to it. There are no ports here.
-import ./clock { Seconds }
+import ./clock { Seconds, Time }
 import ./job { Pass }
-import ./order { Edit, Order }
+import ./order { Edit, Order, Place, Score }
 import ./words
 
 // Work for the caller of the view, which has the files.
@@ -128,22 +128,94 @@ pub fn App.reverse_selected(edit self) {
   }
 }
 
+fn change_in(what: Str, before: Str, after: Str) -> Text {
+  if before == after { "{what} still {after}" } else { "{what} {before} → {after}" }
+}
+
+fn changes(before: Score, after: Score, start: Time) -> Text {
+  late = [before, after].map(score => if score.lateness == 0 {
+    "none"
+  } else {
+    clock.span(score.lateness)
+  })
+
+  open = [before, after].map(score => clock.to_the_minute(score.all_open, start))
+  var back = [before, after].map(score => clock.to_the_minute(score.back, start))
+  if back[0] == back[1] and before.back != after.back {
+    back = [before, after].map(score => clock.to_the_second(score.back, start))
+  }
+
+  [
+    change_in("Lateness", late[0], late[1]),
+    change_in("All open", open[0], open[1]),
+    change_in("Back", back[0], back[1]),
+  ].join(", ")
+}
+
+// Names the street that's late by the most, if any is.
+fn still_late(running_order: Order) -> Text {
+  night = running_order.job
+  worst = running_order.reopenings.max_by(found => found.lateness(night)) else return ""
+  if worst.lateness(night) == 0 { return "" }
+  " {night.network.streets[worst.street]} is still late, by {clock.span(worst.lateness(night))}."
+}
+
+// The selection stays on the same pass, or on the drive home.
+fn App.follow_pass(edit self, places: [Place]) {
+  if @selected < places.size { @selected = order.position_in(places, @selected) }
+}
+
+// Takes a suggested order if the planner finds that it's better, whatever the search made of it.
+pub fn App.consider(edit self, places: [Place]) {
+  spec before = old self
+  claim if @edits == before.edits {
+    identical(self, App { ..before, notice: @notice })
+  } else {
+    @edits.last() is some(:rearrange(made))
+      and made == places
+      and @edits == before.edits + [Edit.rearrange(made)]
+      and Edit.rearrange(made).leads(before.order.job.passes, @order.job.passes)
+      and @order.score() < before.order.score()
+      and (if before.selected < places.size { places[@selected].from == before.selected })
+  }
+
+  change = Edit.rearrange(copy places)
+  var suggested = copy @order
+  suggested.apply(change) catch refusal {
+    panic("the suggestion is refused: {words.refusal(@order.job.network, refusal)}")
+  }
+
+  (old_score, new_score) = (@order.score(), suggested.score())
+  if new_score >= old_score {
+    @notice = :info("Found no better order.{still_late(@order)}")
+    return
+  }
+
+  summary = changes(old_score, new_score, @order.job.start)
+  @notice = :info("Reordered. {summary}.{still_late(suggested)}")
+  @order = suggested
+  @edits.push(change)
+  @follow_pass(places)
+}
+
 pub fn App.undo(edit self) {
   claim if (old @edits).last() is some(last) and @notice is not some(:warning(_)) {
-    last.leads(old @order.job.passes, @order.job.passes) and @edits + [last] == old @edits
+    last.opposite().leads(old @order.job.passes, @order.job.passes)
+      and @edits + [last] == old @edits
   } else {
     identical(self, App { ..old self, notice: @notice })
   }
 
-  change = @edits.last() else {
+  change = @edits.last()?.opposite() else {
     @notice = :info("There's nothing to undo.")
     return
   }
 
   if not @try_edit(change, "Undone") { return }
   _ = @edits.pop()
-  @selected = match change {
-    :swap_with_next(at) if @selected == at => at + 1
-    :swap_with_next(at) | :reverse_pass(at) => at
+  match change {
+    :swap_with_next(at) if @selected == at => @selected = at + 1
+    :swap_with_next(at) | :reverse_pass(at) => @selected = at
+    :rearrange(places) => @follow_pass(places)
   }
 }

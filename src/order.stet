@@ -1,12 +1,54 @@
 // The running order as the foreman edits it, always with the plan that goes with it.
-import ./clock { Seconds }
+import ./clock { Seconds, Time }
 import ./cones { Reopening }
 import ./job { Job, Pass }
 import ./plan { Plan, Refusal }
 import ./rules
 
-// Each edit is its own undo.
-pub type Edit = swap_with_next(Size) | reverse_pass(Size)
+// A pass in a new order: its position in the old one, and whether it's now run the other way.
+pub data Place { from: Size, is_reversed: Bool = false }
+
+pub type Edit = swap_with_next(Size) | reverse_pass(Size) | rearrange(List<Place>)
+
+// Every pass has exactly one place, and only those that may go either way are reversed.
+pub spec fn are_allowed(places: [Place], passes: [Pass]) -> Bool {
+  places.size == passes.size
+    and (every from in 0..passes.size {
+      any place in places { place.from == from }
+    })
+    and (every later, place in places {
+      every at in 0..later { places[at].from != place.from }
+    })
+    and every place in places {
+      place.from < passes.size and (if place.is_reversed { passes[place.from].is_either_way })
+    }
+}
+
+fn check_places(places: [Place], passes: [Pass]) {
+  claim are_allowed(places, passes)
+
+  if places.size != passes.size { panic("a new order has as many passes as the old") }
+  for from, pass in passes {
+    at = places.find_where(place => place.from == from) else panic("a new order has every pass")
+    if places[at].is_reversed and not pass.is_either_way { panic("{pass.name} has one direction") }
+  }
+}
+
+// Where the pass at this position goes.
+pub fn position_in(places: [Place], from: Size) -> Size {
+  claim result < places.size and places[result].from == from
+
+  places.find_where(place => place.from == from) else panic("a new order has every pass")
+}
+
+// The edit that takes this one back.
+pub fn Edit.opposite(self) -> Edit {
+  :rearrange(places) = self else return self
+  :rearrange(List.filled_by(places.size, from => {
+    at = position_in(places, from)
+    Place { from: at, is_reversed: places[at].is_reversed }
+  }))
+}
 
 // The edit has been made to `before`, and nothing else has.
 pub spec fn Edit.leads(self, before: [Pass], after: [Pass]) -> Bool {
@@ -19,11 +61,18 @@ pub spec fn Edit.leads(self, before: [Pass], after: [Pass]) -> Bool {
     :reverse_pass(reversed) => reversed < before.size
       and after[reversed].is_reverse_of(before[reversed])
       and every at, pass in before { at == reversed or after[at] == pass }
+    :rearrange(places) => are_allowed(places, before) and every at, place in places {
+      if place.is_reversed {
+        after[at].is_reverse_of(before[place.from])
+      } else {
+        after[at] == before[place.from]
+      }
+    }
   }
 }
 
-pub proof fn edit_undoes_itself(change: Edit, before: [Pass], between: [Pass], after: [Pass]) {
-  require change.leads(before, between) and change.leads(between, after)
+pub proof fn opposite_undoes(change: Edit, before: [Pass], between: [Pass], after: [Pass]) {
+  require change.leads(before, between) and change.opposite().leads(between, after)
   claim after == before
 }
 
@@ -63,21 +112,36 @@ pub fn Order.new(take night: Job) -> Order {
 
 pub fn Order.lateness(self) -> Seconds { @reopenings.sum(found => found.lateness(@job)) }
 
+// How good an order is. Less is better, and each field only settles a tie in those before it.
+// `all_open` is a whole minute, and is 0 if no street needs cones.
+pub data Score { lateness: Seconds, all_open: Time, back: Time }
+
+Score is Ordered
+
+pub fn Order.score(self) -> Score {
+  last_dry = @reopenings.last()?.line.dry_at else 0
+  Score { lateness: @lateness(), all_open: last_dry.round_up(60), back: @plan.end }
+}
+
 // An edit that breaks a hold or can't be planned is refused, and changes nothing.
 pub fn Order.apply(edit self, change: Edit) {
   claim if fails { identical(self, old self) }
   claim if fails Refusal.bad_pass(pass, _) {
-    change is :reverse_pass(reversed)
-      and pass.is_reverse_of(@job.passes[reversed])
-      and not @job.can_paint(pass)
+    not @job.can_paint(pass) and match change {
+      :swap_with_next(_) => false
+      :reverse_pass(reversed) => pass.is_reverse_of(@job.passes[reversed])
+      :rearrange(_) => any listed in @job.passes { pass.is_reverse_of(listed) }
+    }
   }
 
-  // A hold refuses only a move that exchanges its own two passes.
+  // A hold refuses a move only if that exchanges its own two passes.
   claim if fails Refusal.broken_hold(hold) {
-    @job.holds.has(hold)
-      and change is :swap_with_next(first)
-      and @job.passes[first].name == hold.after
-      and @job.passes[first + 1].name == hold.pass
+    @job.holds.has(hold) and match change {
+      :swap_with_next(at) =>
+        @job.passes[at].name == hold.after and @job.passes[at + 1].name == hold.pass
+      :reverse_pass(_) => false
+      :rearrange(_) => true
+    }
   }
 
   claim identical(@job, Job { ..old @job, passes: @job.passes })
@@ -92,6 +156,12 @@ pub fn Order.apply(edit self, change: Edit) {
   match change {
     :swap_with_next(at) => night.passes.swap(at, at + 1)
     :reverse_pass(at) => night.passes[at] = night.passes[at].reversed()
+    :rearrange(places) => {
+      check_places(places, @job.passes)
+      night.passes = places.map(place => {
+        if place.is_reversed { @job.passes[place.from].reversed() } else { @job.passes[place.from] }
+      })
+    }
   }
 
   self = Order(night)

@@ -31,3 +31,11 @@ test "a pass that runs through its first corner can't be reversed, since it woul
   var order = Order(six_corners_job(["hook: white, B A D E B C, dry 30 min, 1 gal/mi"]))
   expect order.apply(:reverse_pass(0)) fails :bad_pass(_, :crosses_itself)
 }
+
+test "less lateness is better, then an earlier All open, and then an earlier return" {
+  scores = [(0, 120, 9), (0, 180, 1), (0, 180, 2), (60, 60, 0)].map(
+    ((lateness, all_open, back)) => { Score { lateness, all_open, back } }
+  )
+
+  expect every at in 1..scores.size { scores[at - 1] < scores[at] }
+}
