@@ -25,12 +25,6 @@ const end_key = "\x1b[F"
 // `past` has the order before each edit that hasn't been undone.
 type Foreman { town: Town, selected: Int, past: List<List<Pass>> = [] }
 
-fn can_paint(town: Town, corners: [Int]) -> Bool {
-  every at in 1..corners.size {
-    town.exits(corners[at - 1]).has(corners[at]) and not corners[1..at].has(corners[at])
-  }
-}
-
 // Returns whether the key changed the order.
 fn Foreman.press(edit self, key: Key) -> Bool {
   (before, row) = (copy @town.passes, @selected)
@@ -39,7 +33,7 @@ fn Foreman.press(edit self, key: Key) -> Bool {
     :up => @selected = max(row - 1, 0)
     :later if row + 1 < before.size => @selected += 1
     :earlier if 0 < row < before.size => @selected -= 1
-    :reverse_pass if row < before.size and can_paint(@town, before[row].corners.reversed()) =>
+    :reverse_pass if row < before.size and @town.can_paint(before[row].corners.reversed()) =>
       @town.passes[row].corners.reverse()
     :undo => @town.passes = @past.pop() else return false
     else => {}

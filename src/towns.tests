@@ -8,7 +8,14 @@ pub data Corner { name: Text, east: Int, north: Int }
 pub data Block { from: Int, to: Int, street: Text, link: Link }
 
 // In a Pass and a Town, each amount is in hundredths of the unit that the job file gives it in.
-pub data Pass { name: Text, corners: List<Int>, color: Text, rate: Int, drying: Int }
+pub data Pass {
+  name: Text,
+  corners: List<Int>,
+  color: Text,
+  rate: Int,
+  drying: Int,
+  is_either_way: Bool = false,
+}
 
 pub data Town {
   corners: List<Corner>,
@@ -78,6 +85,12 @@ pub fn Town.exits(self, corner: Int) -> List<Int> {
   }
 
   found
+}
+
+pub fn Town.can_paint(self, corners: [Int]) -> Bool {
+  every at in 1..corners.size {
+    @exits(corners[at - 1]).has(corners[at]) and not corners[1..at].has(corners[at])
+  }
 }
 
 // Each of `turns` picks the next block. A pass may come back to its first corner, but to no other.
@@ -163,7 +176,7 @@ pub fn Town.job_text(self) -> Text {
   for pass in @passes {
     course = pass.corners.map(corner => @name(corner)).join(" ")
     text.add("pass {pass.name}: {pass.color}, {course}, dry {decimal(pass.drying)} min, ")
-    text.add("{decimal(pass.rate)} gal/mi\n")
+    text.add("{decimal(pass.rate)} gal/mi{if pass.is_either_way { ", either way" } else { "" }}\n")
   }
 
   text

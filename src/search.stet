@@ -1,0 +1,117 @@
+// Looks for a better running order. The answer depends only on the job and its order.
+import ./order { Order, Place, Score }
+import ./roads { Work }
+import ./trial { Trial }
+
+// About five seconds' worth, so that a machine that's half as fast still takes only ten.
+const work_limit: Work = 5_000_000_000
+
+// Up to this many passes, every order is tried.
+const few_passes = 6
+
+// `is_cut_short` says that the work ran out before the last of the orders that had to be tried.
+pub data Suggestion { places: List<Place>, is_cut_short: Bool }
+
+type Search {
+  trial: Trial,
+  limit: Work,
+  holds: List<(Size, Size)>,  // The old positions of a held pass, and of the one that it follows.
+  may_reverse: List<Bool>,
+  best: List<Place>,
+  best_score: Score,
+  positions: List<Size>,  // Scratch space.
+}
+
+fn Search.new(running_order: Order, limit: Work) -> Search {
+  night = running_order.job
+  count = night.passes.size
+  var positions = Map<Text, Size>()
+  for at, pass in night.passes { positions[pass.name] = at }
+
+  Search {
+    trial: Trial(night),
+    limit,
+    holds: night.holds.map(hold => (positions[hold.pass], positions[hold.after])),
+    may_reverse: night.passes.map(pass => {
+      pass.is_either_way and night.fault_in(pass.reversed()) is none
+    }),
+    best: List.filled_by(count, from => Place { from }),
+    best_score: running_order.score(),
+    positions: List.filled(count, 0),
+  }
+}
+
+fn Search.is_spent(self) -> Bool { @trial.work() > @limit }
+
+fn Search.keeps_holds(edit self, places: [Place]) -> Bool {
+  @trial.count_work(50 + 2 * (places.size + @holds.size))
+  for at, place in places { @positions[place.from] = at }
+  @holds.all(((held, leader)) => @positions[leader] < @positions[held])
+}
+
+// Returns the order's score if it's allowed and better than `bar`, and remembers the best so far.
+fn Search.try_order(edit self, places: [Place], bar: Score) -> Score? {
+  if not @keeps_holds(places) { return none }
+  score = try @trial.score_below(places, bar, @limit)
+  if score < @best_score { (@best, @best_score) = (places, score) }
+  score
+}
+
+fn Search.improves(edit self, places: [Place]) -> Bool {
+  @try_order(places, @best_score) is not none
+}
+
+fn move_pass(edit places: List<Place>, from: Size, to: Size) {
+  places.insert(to, places.remove(from))
+}
+
+fn turn_around(edit place: Place) { place.is_reversed = not place.is_reversed }
+
+// Goes on until no move of one pass, and no reversal of one, betters the best order.
+fn Search.settle(edit self) {
+  var places = copy @best
+  loop {
+    score_before = @best_score
+    for from in 0..places.size {
+      for to in 0..places.size {
+        if @is_spent() { return }
+        if to != from {
+          move_pass(edit places, from, to)
+        } else if @may_reverse[places[from].from] {
+          turn_around(edit places[from])
+        }
+
+        if not @improves(places) { places.copy_from(@best) }
+      }
+    }
+
+    if @best_score == score_before { return }
+  }
+}
+
+// Tries every way to arrange the passes that follow the first `fixed`.
+fn Search.try_all(edit self, edit places: List<Place>, fixed: Size) {
+  if fixed == places.size { _ = @improves(places) }
+  for next in fixed..places.size {
+    if @is_spent() { return }
+    move_pass(edit places, next, fixed)
+    @try_all(edit places, fixed + 1)
+    if @may_reverse[places[fixed].from] {
+      turn_around(edit places[fixed])
+      @try_all(edit places, fixed + 1)
+      turn_around(edit places[fixed])
+    }
+
+    move_pass(edit places, fixed, next)
+  }
+}
+
+// Returns the order as it is if there's none better.
+pub fn suggest(running_order: Order, limit: Work = work_limit) -> Suggestion {
+  var search = Search(running_order, limit), as_it_is = copy search.best
+
+  // Even if every order is to be tried, a good one lets most of the rest be dropped early.
+  search.settle()
+  if as_it_is.size <= few_passes { search.try_all(edit as_it_is, 0) }
+  Suggestion { places: search.best, is_cut_short: search.is_spent() }
+}

@@ -1,0 +1,157 @@
+// The search against a slow model, which has each order written as a job file and planned in full.
+import random
+import ./crew
+import ./job_file
+import ./plan
+import ./samples { short_job }
+import ./sheet
+import ./towns { Pass, Town }
+import ./clock
+
+fn open(text: Str) -> Order { Order(job_file.parse(text)) }
+
+fn suggested(text: Str, limit: Work = work_limit) -> Order {
+  var running_order = open(text)
+  running_order.apply(:rearrange(suggest(running_order, limit).places))
+  running_order
+}
+
+// The names in order, and then All open and when the truck is done.
+fn outline(running_order: Order) -> Text {
+  (night, score) = (running_order.job, running_order.score())
+  names = night.passes.map(pass => pass.name).join(", ")
+  "{names}; {clock.to_the_minute(score.all_open, night.start)} {clock.to_the_second(score.back, night.start)}"
+}
+
+test "the short job's best order" {
+  expect outline(suggested(short_job))
+    == "2nd center, 3rd center, Main center, Canal lane, Main north edge; 23:37 23:23:22"
+}
+
+test "being less late comes before opening the last street sooner" {
+  expect outline(suggested(samples.main_st_due))
+    .starts_with("Main north edge, 2nd center, 3rd center, Main center, Canal lane; 23:46 ")
+  expect outline(suggested(samples.three_due))
+    .starts_with("Canal lane, Main north edge, 2nd center, 3rd center, Main center; 23:41 ")
+}
+
+test "a suggestion keeps a hold" {
+  found = outline(suggested(samples.second_held))
+  expect found.cut_text("Main center").1?.contains("2nd center") == true
+  expect found.ends_with("; 23:50 23:36:22")
+}
+
+test "a marked pass isn't reversed against a one-way street" {
+  found = suggested(short_job.replace("gal/mi\n", "gal/mi, either way\n"))
+  expect outline(found).ends_with("; 23:30 23:16:28")
+  expect job_file.with_order(short_job.replace("gal/mi\n", "gal/mi, either way\n"), found.job)
+    .contains("Canal lane: white, I J K L,")
+}
+
+// Minutes late, All open and Back, as a crew that follows the sheet finds them.
+fn model_score(town: Town, passes: [Pass]) -> (Int, Int, Int) {
+  reordered = Town { ..town, passes }
+  night = job_file.parse(reordered.job_text())
+  worked = crew.follow(reordered, sheet.text(night, plan.make(night)))
+  (worked.total_lateness(), worked.reopenings().values().max() else 0, worked.now)
+}
+
+fn directions(town: Town, pass: Pass) -> List<Pass> {
+  backward = Pass { ..pass, corners: pass.corners.reversed() }
+  if pass.is_either_way and town.can_paint(backward.corners) { [pass, backward] } else { [pass] }
+}
+
+fn all_orders(town: Town, passes: [Pass]) -> List<List<Pass>> {
+  last = passes.last() else return [[]]
+  var orders = List<List<Pass>>()
+  for shorter in all_orders(town, passes[..passes.size - 1]) {
+    for at in 0..=shorter.size {
+      for pass in directions(town, last) { orders.push(shorter[..at] + [pass] + shorter[at..]) }
+    }
+  }
+
+  orders
+}
+
+// Those that are one move or one reversal away.
+fn nearby_orders(town: Town, passes: [Pass]) -> List<List<Pass>> {
+  var orders = List<List<Pass>>()
+  for from, pass in passes {
+    rest = passes[..from] + passes[from + 1..]
+    for to in 0..=rest.size {
+      for moved in if to == from { directions(town, pass) } else { [pass] } {
+        orders.push(rest[..to] + [moved] + rest[to..])
+      }
+    }
+  }
+
+  orders
+}
+
+// The suggested order, which has to be an allowed one and no worse than the town's.
+fn model_suggestion(town: Town, limit: Work = work_limit) -> List<Pass> {
+  places = suggest(open(town.job_text()), limit).places
+  expect places.map(place => place.from).sorted() == List.filled_by(town.passes.size, at => at)
+
+  passes = places.map(place => directions(town, town.passes[place.from])[Int(place.is_reversed)])
+  expect town.keeps_holds(passes)
+  expect passes == town.passes or model_score(town, passes) < model_score(town, town.passes)
+  passes
+}
+
+// At most this many passes, with or without deadlines, holds and marks.
+fn limited_town(seed: u64, count: Size) -> Town {
+  var town = towns.random_town(seed), rng = random.new(seed)
+  town.passes.truncate(count)
+  for edit pass in town.passes { pass.is_either_way = rng.below(3) == 0 }
+  if rng.below(3) > 0 { town = town.with_deadlines(seed) }
+  if rng.below(2) > 0 { town.with_holds(seed) } else { town }
+}
+
+test "with a few passes, the model finds no better order" (seed: u64) {
+  town = limited_town(seed, 4)
+  if not crew.is_possible(town) { return }
+  score = model_score(town, model_suggestion(town))
+  for other in all_orders(town, town.passes) {
+    if town.keeps_holds(other) { expect score <= model_score(town, other) }
+  }
+}
+
+test "with six, the planner finds none" {
+  set_time_limit(120s)
+  var tried = 0
+  for seed in 0..40 {
+    town = limited_town(u64(seed), 6)
+    if town.passes.size < 6 or not crew.is_possible(town) { continue }
+    found = suggested(town.job_text())
+    for other in all_orders(town, town.passes) {
+      if not town.keeps_holds(other) { continue }
+      expect found.score() <= open(Town { ..town, passes: other }.job_text()).score()
+    }
+
+    tried += 1
+  }
+
+  expect tried >= 8
+}
+
+test "with more, no move or reversal of one pass betters the suggestion" (seed: u64) {
+  town = limited_town(seed, 8)
+  if not crew.is_possible(town) { return }
+  passes = model_suggestion(town)
+  score = model_score(town, passes)
+  for other in nearby_orders(town, passes) {
+    if town.keeps_holds(other) { expect score <= model_score(town, other) }
+  }
+}
+
+test "wherever the work runs out, the suggestion is allowed and no worse" (seed: u64, limit: u16) {
+  town = limited_town(seed, 8)
+  if crew.is_possible(town) {
+    expect model_suggestion(town, limit).size == town.passes.size
+  }
+}
+
+test "a search says whether it was cut short" {
+  expect suggest(open(short_job), 1000).is_cut_short and not suggest(open(short_job)).is_cut_short
+}
