@@ -2,6 +2,7 @@
 import ./clock { Seconds, Time }
 import ./job { Pass }
 import ./order { Edit, Order, Place, Score }
+import ./search
 import ./words
 
 // Work for the caller of the view, which has the files.
@@ -25,6 +26,7 @@ pub data App {
   edits: List<Edit> = [],
   notice: Notice? = none,
   is_confirming_quit: Bool = false,
+  is_searching: Bool = false,  // From when a suggestion is asked for until it's made.
 }
 
 pub fn App.new(take running_order: Order, take saved_text: Text) -> App {
@@ -166,7 +168,7 @@ fn App.follow_pass(edit self, places: [Place]) {
 }
 
 // Takes a suggested order if the planner finds that it's better, whatever the search made of it.
-pub fn App.consider(edit self, places: [Place]) {
+fn App.consider(edit self, places: [Place]) {
   spec before = old self
   claim if @edits == before.edits {
     identical(self, App { ..before, notice: @notice })
@@ -197,6 +199,18 @@ pub fn App.consider(edit self, places: [Place]) {
   @edits.push(change)
   @follow_pass(places)
 }
+
+pub fn App.suggest(edit self) {
+  suggestion = search.suggest(@order)
+  @consider(suggestion.places)
+  if suggestion.is_cut_short and @notice is some(:info(text)) {
+    @notice = :info("{text} The job is too large to search in full.")
+  }
+
+  @is_searching = false
+}
+
+pub fn App.can_undo_suggestion(self) -> Bool { @edits.last() is some(:rearrange(_)) }
 
 pub fn App.undo(edit self) {
   claim if (old @edits).last() is some(last) and @notice is not some(:warning(_)) {

@@ -47,7 +47,7 @@ type Layout {
 }
 
 type Style { is_indented: Bool, has_tab: Bool, has_comment: Bool, has_cr: Bool }
-type Key = earlier(u8) | later(u8) | reverse_pass(u8) | undo | save
+type Key = earlier(u8) | later(u8) | reverse_pass(u8) | suggest | undo | save
 
 fn is_pass(line: Str) -> Bool { line.words().first() == "pass" }
 
@@ -153,6 +153,7 @@ test "in any layout, any order is saved by moving only the passes, and opens the
       :earlier(_) => state.move_earlier()
       :later(_) => state.move_later()
       :reverse_pass(_) => state.reverse_selected()
+      :suggest => state.suggest()
       :undo => state.undo()
       :save => {
         saved = job_file.with_order(state.saved_text, state.order.job)

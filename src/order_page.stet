@@ -65,7 +65,6 @@ pub fn show(edit state: App) {
   if ui.is_pressed(:char('J')) { state.move_later() }
   if ui.is_pressed(:char('r')) { state.reverse_selected() }
   if ui.is_pressed(:char('m')) { state.is_map_large = not state.is_map_large }
-  if ui.is_pressed(:char('u')) { state.undo() }
 }
 
 fn pass_list(edit state: App, width: Size, height: Size) {

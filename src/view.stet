@@ -11,8 +11,14 @@ import ./words
 
 // This runs again after every key, so it changes the state only inside a handler.
 pub fn show(edit state: App, perform: fn(edit App, Request)) {
-  // A notice lasts until the next key.
-  ui.intercept_keys(_ => {
+  // A search holds the screen up, so it waits for a frame that says so.
+  if state.is_searching and ui.after("search", 1ms) { state.suggest() }
+
+  ui.intercept_keys(event => {
+    // A key that's typed sooner than that is still meant for the suggested order.
+    if state.is_searching and event is not :key(:char('c'), :ctrl) { state.suggest() }
+
+    // A notice lasts until the next key.
     state.notice = none
     false
   })
@@ -27,6 +33,8 @@ pub fn show(edit state: App, perform: fn(edit App, Request)) {
   footer(state)
 
   if ui.is_pressed(:tab) { state.page = state.page.next() }
+  if ui.is_pressed(:char('o')) { state.is_searching = true }
+  if can_undo(state) and ui.is_pressed(:char('u')) { state.undo() }
   if ui.is_pressed(:char('s')) { perform(edit state, :save_order) }
   if ui.is_pressed(:char('w')) { perform(edit state, :write_sheet) }
   if ui.is_pressed(:char('q')) {
@@ -35,6 +43,9 @@ pub fn show(edit state: App, perform: fn(edit App, Request)) {
 
   if state.is_confirming_quit { quit_dialog(edit state, perform) }
 }
+
+// An edit is undone only on a page where it could have been made.
+fn can_undo(state: App) -> Bool { state.page is :order or state.can_undo_suggestion() }
 
 fn quit_dialog(edit state: App, perform: fn(edit App, Request)) {
   ui.dialog("quit", "The order isn't saved", () => {
@@ -87,27 +98,36 @@ fn sheet_page(state: App) {
   })
 }
 
-fn key_hints(page: app.Page) -> List<(Str, Str)> {
-  var hints: List<(Str, Str)> = if page is :order {
-    [("J K", "move"), ("r", "reverse"), ("u", "undo"), ("m", "map")]
+fn key_hints(state: App) -> List<(Str, Str)> {
+  var hints: List<(Str, Str)> = if state.page is :order {
+    [("J K", "move"), ("r", "reverse")]
   } else {
     [("↑↓", "scroll")]
   }
 
-  hints.extend([("Tab", page.next().name), ("s", "save"), ("w", "write"), ("q", "quit")])
+  hints.push(("o", "better"))
+  if can_undo(state) { hints.push(("u", "undo")) }
+  if state.page is :order { hints.push(("m", "map")) }
+  hints.extend([("Tab", state.page.next().name), ("s", "save"), ("w", "write"), ("q", "quit")])
   hints
 }
 
 fn footer(state: App) {
+  if state.is_searching {
+    return ui.text("Searching for a better order…", style: styles.strong)
+  }
+
   match state.notice {
     some(:info(text)) => ui.text(text, style: styles.good)
     some(:warning(text)) => ui.text(text, style: styles.warning)
     none => {
-      runs = key_hints(state.page).flat_map(((key, action)) => {
-        [Run { text: key, style: styles.strong }, Run { text: " {action}  ", style: styles.quiet }]
-      })
+      runs = key_hints(state).flat_map(((key, action)) => [
+        Run { text: "  ", style: styles.quiet },
+        Run { text: key, style: styles.strong },
+        Run { text: " {action}", style: styles.quiet },
+      ])
 
-      ui.styled_text(runs, wraps: false)
+      ui.styled_text(runs[1..], wraps: false)
     }
   }
 }

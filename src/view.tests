@@ -19,6 +19,8 @@ fn render(edit session: ui.Session, edit state: App) -> tui.Frame {
 fn after(keys: Str, job: Str = samples.old_town) -> (App, tui.Frame) {
   var state = open(job), session = ui.Session.new((80, 24))
   session.send_keys(keys)
+  _ = render(edit session, edit state)
+  session.advance(1ms)  // A search begins once the screen has said so.
   frame = render(edit session, edit state)
   (state, frame)
 }
@@ -103,7 +105,7 @@ test "no keys lose a pass on any screen, and u undoes them all" (
 ) {
   set_time_limit(120s)
   var state = old_town(), session = ui.Session.new((columns, rows % 60))
-  choices = ["j", "k", "J", "K", "r", "u", "\t", down, end]
+  choices = ["j", "k", "J", "K", "r", "o", "u", "\t", down, end]
   for key in keys { session.send_keys(choices[key % choices.size]) }
   _ = render(edit session, edit state)
 
@@ -230,4 +232,75 @@ test "a pass with several holds moves freely until it meets any of them" {
   job = "hold 3rd center: after Main center\nhold 3rd center: after 2nd center\n{samples.short_job}"
   expect selection_after("jjjjKKKK", job).starts_with("3 3rd center")
   expect screen_after("JjjjKKK", job).contains("Refused: 3rd center is held after Main center.")
+}
+
+fn names_after(keys: Str, job: Str) -> List<Text> {
+  after(keys, job).0.order.job.passes.map(pass => pass.name)
+}
+
+test "the key hints are whole at 80 columns, on every page" {
+  hints = screen_after(each("", "\t", "\t\t", "o\t")).lines()[23]
+  expect hints.contains("  o better  ") and hints.ends_with("  q quit")
+}
+
+test "o says that it's searching before it begins" {
+  var state = old_town(), session = ui.Session.new((80, 24))
+  session.send_keys("o")
+  expect render(edit session, edit state).text().contains("Searching for a better order")
+  expect state.order == old_town().order
+}
+
+test "o puts the best order on the screen, with the same pass selected" {
+  job = samples.short_job
+  expect names_after("jjjo", job)
+    == ["2nd center", "3rd center", "Main center", "Canal lane", "Main north edge"]
+  expect selection_after("jjjo", job).starts_with("4 Canal lane")
+  expect selection_after("o", job).starts_with("3 Main center")
+  expect screen_after("jjjo", job).starts_with("*Old Town")
+  expect screen_after("jjjo", job).lines()[23]
+    == "Reordered. Lateness still none, All open 00:11 → 23:37, Back 23:53 → 23:24."
+}
+
+test "a second o finds nothing, one u brings back the file's order, and q doesn't ask" {
+  var state = open(samples.short_job), session = ui.Session.new((80, 24))
+  for key in ["jjj", "o", "o"] {
+    session.send_keys(key)
+    _ = render(edit session, edit state)
+    session.advance(1ms)
+    _ = render(edit session, edit state)
+  }
+
+  expect state.notice == :info("Found no better order.")
+  session.send_keys("uq")
+  _ = render(edit session, edit state)
+  expect state.order == open(samples.short_job).order and session.has_quit()
+}
+
+test "the edits before a suggestion are undone after it" {
+  expect after("JrJou").0.order == after("JrJ").0.order
+  expect after("JrJoKuuuuu").0.order == old_town().order
+}
+
+test "o works on any page, and so does its undo, but no other" {
+  tabs = each("\t", "\t\t")
+  expect after("J{tabs}o").0.order == after("Jo").0.order
+  expect after("J{tabs}ouu").0.order == after("J").0.order
+}
+
+test "o does nothing while q is asking" { expect after("Jqo").0.order == after("J").0.order }
+
+test "after o, the top line has what's still late, and the notice names it" {
+  screen = screen_after("o", samples.main_st_due)
+  expect screen.lines()[0].contains("All open 23:46  Late 16m")
+  expect screen.replace("\n", " ").contains("Main St is still late, by 16m.")
+}
+
+test "after o, every street can be on time" {
+  screen = screen_after("o", samples.three_due)
+  expect screen.lines()[0].contains("All open 23:41") and screen.contains("22:24 Canal St")
+  expect not screen.contains("LATE") and not screen.contains("still late")
+}
+
+test "o finds nothing in a job with no passes" {
+  expect screen_after("o", samples.six_corners).contains("Found no better order.")
 }
