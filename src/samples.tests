@@ -93,3 +93,30 @@ pub fn long_street(names: [Text]) -> Job {
     pass Main edge: white, {names.join(" ")}, dry 15 min, 16.5 gal/mi
     """)
 }
+
+// Corners A1 to E5, with three passes along each of its ten streets.
+pub fn five_by_five() -> Text {
+  (letters, numbers) = (["A", "B", "C", "D", "E"], ["1", "2", "3", "4", "5"])
+  var text = "start 21:00\n{old_town.lines()[4..8].join("\n")}\n"
+  text.add("tank white 100 gal\ntank yellow 100 gal\n")
+  for north, letter in letters {
+    for east, number in numbers {
+      text.add("corner {letter}{number} {800 * east} {800 * north}\n")
+    }
+  }
+
+  rows = letters.map(letter => (letter, numbers.map(number => letter + number)))
+  columns = numbers.map(number => (number, letters.map(letter => letter + number)))
+  for (name, corners) in rows + columns {
+    (forth, back) = (corners.join(" "), corners.reversed().join(" "))
+    text.add("""
+      street {name}: {corners.join(" - ")}
+      pass {name} center: yellow, {forth}, dry 10 min, 33 gal/mi
+      pass {name} edge: white, {forth}, dry 10 min, 16.5 gal/mi
+      pass {name} far edge: white, {back}, dry 10 min, 16.5 gal/mi
+
+      """)
+  }
+
+  text + "yard A1\n"
+}

@@ -1,4 +1,5 @@
 // Looks for a better running order. The answer depends only on the job and its order.
+import random { Rng }
 import ./order { Order, Place, Score }
 import ./roads { Work }
 import ./trial { Trial }
@@ -89,6 +90,57 @@ fn Search.settle(edit self) {
   }
 }
 
+// Moves a stretch of passes, exchanges two passes, or takes a stretch in the opposite order.
+fn Search.vary(self, edit places: List<Place>, edit rng: Rng) {
+  (one, other) = (rng.below(places.size), rng.below(places.size))
+  edit stretch = places[min(one, other)..=max(one, other)]
+  match rng.below(4) {
+    0 => stretch.swap(0, stretch.size - 1)
+    1 => {
+      stretch.reverse()
+      for edit place in stretch {
+        if @may_reverse[place.from] { turn_around(edit place) }
+      }
+    }
+    else => {
+      // Most often it's one pass that moves, and it may turn around as it does.
+      length = if rng.below(2) == 0 { 1 } else { rng.between(1, stretch.size) }
+      stretch.rotate_left(if one < other { length } else { stretch.size - length })
+      if @may_reverse[places[other].from] and rng.below(2) == 0 { turn_around(edit places[other]) }
+    }
+  }
+}
+
+// Wanders from the best order by small changes, taking any that scores better than it did up to
+// `patience` tries ago. That lets it leave an order that no single change improves. This is known
+// as step counting hill climbing.
+fn Search.wander(edit self, patience: Size, edit rng: Rng, limit: Work) {
+  var current = copy @best, score = @best_score, varied = copy @best
+  var bar = Score { lateness: Int.max_value(), all_open: 0, back: 0 }
+  var tries = 0, last_gain = 0
+  while tries - last_gain <= 3 * patience + 4 * current.size.pow(2) and @trial.work() < limit {
+    varied.copy_from(current)
+    @vary(edit varied, edit rng)
+    if @try_order(varied, max(bar, Score { ..score, back: score.back + 1 })) is some(found) {
+      if found != score { last_gain = tries }
+      swap(edit current, edit varied)
+      score = found
+    }
+
+    tries += 1
+    if tries % patience == 0 { bar = score }
+  }
+}
+
+// More patience finds better orders and takes longer. Half the work is kept for settling.
+fn Search.explore(edit self) {
+  var rng = random.new(0), patience = 1
+  while patience <= 8 * @best.size.pow(2) and @trial.work() < @limit / 2 {
+    @wander(patience, edit rng, @limit / 2)
+    patience += patience.ceil_div(2)
+  }
+}
+
 // Tries every way to arrange the passes that follow the first `fixed`.
 fn Search.try_all(edit self, edit places: List<Place>, fixed: Size) {
   if fixed == places.size { _ = @improves(places) }
@@ -109,6 +161,7 @@ fn Search.try_all(edit self, edit places: List<Place>, fixed: Size) {
 // Returns the order as it is if there's none better.
 pub fn suggest(running_order: Order, limit: Work = work_limit) -> Suggestion {
   var search = Search(running_order, limit), as_it_is = copy search.best
+  if as_it_is.size > few_passes { search.explore() }
 
   // Even if every order is to be tried, a good one lets most of the rest be dropped early.
   search.settle()

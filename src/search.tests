@@ -48,6 +48,24 @@ test "a marked pass isn't reversed against a one-way street" {
     .contains("Canal lane: white, I J K L,")
 }
 
+fn after_midnight(hours: Int, minutes: Int) -> Int { 3600 * (24 + hours) + 60 * minutes }
+
+test "the example's streets open over an hour sooner, with no pass reversed" {
+  (before, after) = (open(samples.old_town), suggested(samples.old_town))
+  expect before.score().all_open == after_midnight(1, 25)
+  expect after.score().all_open <= after_midnight(0, 20)
+  expect after.job.passes.all(pass => before.job.passes.has(pass))
+}
+
+test "a grid's thirty passes end nearly four hours sooner, and a fresh search agrees" {
+  set_time_limit(120s)
+  text = samples.five_by_five()
+  expect open(text).score().all_open == after_midnight(6, 7)
+
+  found = suggested(text)
+  expect found.score().all_open <= after_midnight(2, 15) and suggested(text) == found
+}
+
 // Minutes late, All open and Back, as a crew that follows the sheet finds them.
 fn model_score(town: Town, passes: [Pass]) -> (Int, Int, Int) {
   reordered = Town { ..town, passes }

@@ -98,24 +98,36 @@ test "q asks first if the order has changed" {
   expect not screen_after("JKq").contains("The order isn't saved")
 }
 
+fn check_keys(job: Str, choices: [Str], keys: [u8], size: (Int, Int)) {
+  var state = open(job), session = ui.Session.new(size)
+  for key in keys { session.send_keys(choices[key % choices.size]) }
+  _ = render(edit session, edit state)
+
+  original = open(job).order
+  passes = state.order.job.passes
+  expect passes.size == original.job.passes.size
+    and original.job.passes.all(pass => passes.has(pass) or passes.has(pass.reversed()))
+
+  for _ in keys { state.undo() }
+  expect state.order == original
+}
+
+const editing_keys = ["j", "k", "J", "K", "r", "u", "\t", down, end]
+
 test "no keys lose a pass on any screen, and u undoes them all" (
   keys: List<u8>,
   columns: u8,
   rows: u8,
 ) {
   set_time_limit(120s)
-  var state = old_town(), session = ui.Session.new((columns, rows % 60))
-  choices = ["j", "k", "J", "K", "r", "o", "u", "\t", down, end]
-  for key in keys { session.send_keys(choices[key % choices.size]) }
-  _ = render(edit session, edit state)
+  check_keys(samples.old_town, editing_keys, keys, (columns, rows % 60))
+}
 
-  original = old_town().order
-  passes = state.order.job.passes
-  expect passes.size == 9
-    and original.job.passes.all(pass => passes.has(pass) or passes.has(pass.reversed()))
-
-  for _ in keys { state.undo() }
-  expect state.order == original
+test "the same with o, in a job that's quick to search" (keys: List<u8>, columns: u8, rows: u8) {
+  set_time_limit(120s)
+  job = samples.three_due.replace("33 gal/mi", "33 gal/mi, either way")
+    + "hold 2nd center: after Main center"
+  check_keys(job, editing_keys[..] + ["o"], keys, (columns, rows % 60))
 }
 
 test "a job with no passes can be looked at" {
