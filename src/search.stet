@@ -7,6 +7,9 @@ import ./trial { Trial }
 // About five seconds' worth, so that a machine that's half as fast still takes only ten.
 const work_limit: Work = 5_000_000_000
 
+const work_per_order = 50
+const work_per_item = 2
+
 // Up to this many passes, every order is tried.
 const few_passes = 6
 
@@ -45,7 +48,7 @@ fn Search.new(running_order: Order, limit: Work) -> Search {
 fn Search.is_spent(self) -> Bool { @trial.work() > @limit }
 
 fn Search.keeps_holds(edit self, places: [Place]) -> Bool {
-  @trial.count_work(50 + 2 * (places.size + @holds.size))
+  @trial.count_work(work_per_order + work_per_item * (places.size + @holds.size))
   for at, place in places { @positions[place.from] = at }
   @holds.all(((held, leader)) => @positions[leader] < @positions[held])
 }
@@ -88,6 +91,37 @@ fn Search.settle(edit self) {
 
     if @best_score == score_before { return }
   }
+}
+
+// Builds an order by always taking the pass that could begin soonest, among those of the lowest
+// rank that aren't held. In a huge job, there's little time for anything cleverer.
+fn Search.build(edit self, ranks: [Int]) {
+  var places = List<Place>(), waiting = List.filled_by(ranks.size, from => from)
+  var holds_on = List.filled(ranks.size, 0)
+  for (held, _) in @holds { holds_on[held] += 1 }
+
+  @trial.start_over()
+  while not waiting.is_empty() {
+    var next: Place? = none, least = (Int.max_value(), Int.max_value())
+    for from in waiting {
+      if @is_spent() { return }
+      if holds_on[from] > 0 or ranks[from] > least.0 { continue }
+      for way in 0..=Int(@may_reverse[from]) {
+        place = Place { from, is_reversed: way == 1 }
+        key = (ranks[from], @trial.soonest_start(place))
+        if key < least { (next, least) = (place, key) }
+      }
+    }
+
+    chosen = next else panic("holds that an order keeps have no cycle")
+    @trial.add(chosen)
+    places.push(chosen)
+    waiting.retain(from => from != chosen.from)
+    for (held, leader) in @holds { holds_on[held] -= Int(leader == chosen.from) }
+    @trial.count_work(work_per_item * (waiting.size + @holds.size))
+  }
+
+  _ = @improves(places)
 }
 
 // Moves a stretch of passes, exchanges two passes, or takes a stretch in the opposite order.
@@ -134,6 +168,12 @@ fn Search.wander(edit self, patience: Size, edit rng: Rng, limit: Work) {
 
 // More patience finds better orders and takes longer. Half the work is kept for settling.
 fn Search.explore(edit self) {
+  deadlines = List.filled_by(@best.size, from => @trial.deadline_for(Place { from }))
+  @build(deadlines.map(_ => 0))
+  if deadlines.any(due => due is not none) {
+    @build(deadlines.map(due => due else Int.max_value()))
+  }
+
   var rng = random.new(0), patience = 1
   while patience <= 8 * @best.size.pow(2) and @trial.work() < @limit / 2 {
     @wander(patience, edit rng, @limit / 2)

@@ -66,6 +66,15 @@ test "a grid's thirty passes end nearly four hours sooner, and a fresh search ag
   expect found.score().all_open <= after_midnight(2, 15) and suggested(text) == found
 }
 
+test "a job with too many passes to search still has each color painted together" {
+  passes = List.filled_by(300, at => {
+    "p{at}: {["white, A B", "yellow, B A", "white, B A"][at % 3]}, dry 0 min, 0.1 gal/mi"
+  })
+
+  found = suggested(samples.six_corners_text(passes.map(pass => pass[..])), 5_000_000)
+  expect found.plan.steps.count(step => step.action is :flush(_)) <= 2
+}
+
 // Minutes late, All open and Back, as a crew that follows the sheet finds them.
 fn model_score(town: Town, passes: [Pass]) -> (Int, Int, Int) {
   reordered = Town { ..town, passes }

@@ -94,6 +94,13 @@ fn Run.new(
   }
 }
 
+// The first time from `ready_at` on that it could begin, and meet no wet paint.
+fn Run.first_chance(self, ready_at: Time, dry_at: [Time]) -> Time {
+  var start = ready_at
+  for Offset { id, seconds } in @enters { start = max(start, dry_at[id] - seconds) }
+  start
+}
+
 pub fn Trial.new(night: Job) -> Trial {
   roads = Roads(night)
   var ids = Map<StreetId, Size>()
@@ -130,8 +137,9 @@ fn Trial.after(self, count: Size) -> (CornerId, Time) {
   (@runs[turn.run].last, turn.start + @runs[turn.run].seconds)
 }
 
-// Adds a turn, timed as if no paint were wet. Flushes and refills don't depend on the time.
-inline fn Trial.sketch_turn(edit self, id: Size) {
+// The turn that would come next, timed as if no paint were wet. Flushes and refills don't depend on
+// the time.
+inline fn Trial.next_turn(edit self, id: Size) -> Turn {
   (corner, free_at) = @after(@turns.size)
   Run { first, tank, need, .. } = @runs[id]
   is_new_color = @turns.last() is some(last) and @runs[last.run].tank != tank
@@ -140,13 +148,18 @@ inline fn Trial.sketch_turn(edit self, id: Size) {
   var start = free_at + flush
   if has_refill {
     start += @roads.dry_drive(corner, @job.yard) + @job.truck.refill_time
-    @levels.copy_from(@capacities)
   }
 
   start += @roads.dry_drive(if has_refill { @job.yard } else { corner }, first)
-  @levels[tank] -= need
-  @turns.push(Turn { run: id, flush, has_refill, start })
   @count_work(work_per_turn)
+  Turn { run: id, flush, has_refill, start }
+}
+
+inline fn Trial.sketch_turn(edit self, id: Size) {
+  turn = @next_turn(id)
+  if turn.has_refill { @levels.copy_from(@capacities) }
+  @levels[@runs[id].tank] -= @runs[id].need
+  @turns.push(turn)
 }
 
 // The score if the turns began when they say, and nothing were in the way of the drive home.
@@ -195,10 +208,7 @@ fn Trial.paint_next(edit self) -> Time {
     corner = @job.yard
   }
 
-  var clear_at = now
-  for Offset { id, seconds } in run.enters { clear_at = max(clear_at, @dry_at[id] - seconds) }
-
-  start = @roads.arrival(corner, run.first, now, clear_at, @dry_at)
+  start = @roads.arrival(corner, run.first, now, run.first_chance(now, @dry_at), @dry_at)
   @painted.push(Painted { run: turn.run, start, overwritten: @overwritten.size })
   for Offset { id, seconds } in run.dries {
     @overwritten.push((id, @dry_at[id]))
@@ -240,4 +250,29 @@ pub fn Trial.score_below(edit self, places: [Place], bar: Score, limit: Work) ->
   (corner, now) = @after(places.size)
   score.back = @roads.arrival(corner, @job.yard, now, now, @dry_at)
   if score < bar { score } else { none }
+}
+
+// Begins an order that's built a pass at a time.
+pub fn Trial.start_over(edit self) {
+  @turns.clear()
+  @levels.copy_from(@capacities)
+  @rewind(0)
+}
+
+// When the pass could begin if it came next, and no paint were in the way of the drive there.
+pub fn Trial.soonest_start(edit self, place: Place) -> Time {
+  arrival = @next_turn(run_of(place)).start
+  @count_work(work_per_spot * @runs[run_of(place)].enters.size)
+  @runs[run_of(place)].first_chance(arrival, @dry_at)
+}
+
+pub fn Trial.add(edit self, place: Place) {
+  @sketch_turn(run_of(place))
+  start = @paint_next()
+  @turns[@turns.size - 1].start = start
+}
+
+// The earliest deadline among the streets that a pass closes.
+pub fn Trial.deadline_for(self, place: Place) -> Deadline? {
+  @runs[run_of(place)].reopens.map(street => @deadlines[street.id]).min()
 }
