@@ -181,6 +181,11 @@ fn App.consider(edit self, places: [Place]) {
       and (if before.selected < places.size { places[@selected].from == before.selected })
   }
 
+  @notice = :info("Found no better order.{still_late(@order)}")
+
+  // A huge job is slow to plan, so it isn't planned again just to find that it's the same.
+  if every at, place in places { place == Place { from: at } } { return }
+
   change = Edit.rearrange(copy places)
   var suggested = copy @order
   suggested.apply(change) catch refusal {
@@ -188,10 +193,7 @@ fn App.consider(edit self, places: [Place]) {
   }
 
   (old_score, new_score) = (@order.score(), suggested.score())
-  if new_score >= old_score {
-    @notice = :info("Found no better order.{still_late(@order)}")
-    return
-  }
+  if new_score >= old_score { return }
 
   summary = changes(old_score, new_score, @order.job.start)
   @notice = :info("Reordered. {summary}.{still_late(suggested)}")

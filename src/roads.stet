@@ -6,11 +6,11 @@ import ./streets { CornerId, Spot }
 import ./wet { Leg }
 
 // A search is limited by this count and not by the clock, so that its answer is always the same.
-// A unit takes about a nanosecond.
+// A unit takes up to about a nanosecond, in a town that's too large for the processor's cache.
 pub type Work = Int
 
-const work_per_exit = 4
-const work_per_queued_corner = 50
+const work_per_exit = 8
+const work_per_queued_corner = 110
 
 const unreachable = Int.max_value()
 

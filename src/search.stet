@@ -1,14 +1,15 @@
 // Looks for a better running order. The answer depends only on the job and its order.
 import random { Rng }
+import ./job { Job }
 import ./order { Order, Place, Score }
 import ./roads { Work }
 import ./trial { Trial }
 
-// About five seconds' worth, so that a machine that's half as fast still takes only ten.
+// At most about five seconds' worth, so that a machine that's half as fast still takes only ten.
 const work_limit: Work = 5_000_000_000
 
 const work_per_order = 50
-const work_per_item = 2
+const work_per_item = 3
 
 // Up to this many passes, every order is tried.
 const few_passes = 6
@@ -100,10 +101,13 @@ fn Search.build(edit self, ranks: [Int]) {
   var holds_on = List.filled(ranks.size, 0)
   for (held, _) in @holds { holds_on[held] += 1 }
 
+  // With thousands of passes, there's only time to choose among the next few hundred.
+  reach = max(@limit / (8 * @trial.work_to_compare_all()), 1)
+
   @trial.start_over()
   while not waiting.is_empty() {
     var next: Place? = none, least = (Int.max_value(), Int.max_value())
-    for from in waiting {
+    for from in waiting.first_items(reach) {
       if @is_spent() { return }
       if holds_on[from] > 0 or ranks[from] > least.0 { continue }
       for way in 0..=Int(@may_reverse[from]) {
@@ -113,7 +117,7 @@ fn Search.build(edit self, ranks: [Int]) {
       }
     }
 
-    chosen = next else panic("holds that an order keeps have no cycle")
+    chosen = next else panic("the first pass that's waiting is held by none of the others")
     @trial.add(chosen)
     places.push(chosen)
     waiting.retain(from => from != chosen.from)
@@ -166,8 +170,8 @@ fn Search.wander(edit self, patience: Size, edit rng: Rng, limit: Work) {
   }
 }
 
-// More patience finds better orders and takes longer. Half the work is kept for settling.
-fn Search.explore(edit self) {
+// More patience finds better orders and takes longer.
+fn Search.explore(edit self, limit: Work) {
   deadlines = List.filled_by(@best.size, from => @trial.deadline_for(Place { from }))
   @build(deadlines.map(_ => 0))
   if deadlines.any(due => due is not none) {
@@ -175,8 +179,8 @@ fn Search.explore(edit self) {
   }
 
   var rng = random.new(0), patience = 1
-  while patience <= 8 * @best.size.pow(2) and @trial.work() < @limit / 2 {
-    @wander(patience, edit rng, @limit / 2)
+  while patience <= 8 * @best.size.pow(2) and @trial.work() < limit {
+    @wander(patience, edit rng, limit)
     patience += patience.ceil_div(2)
   }
 }
@@ -198,10 +202,29 @@ fn Search.try_all(edit self, edit places: List<Place>, fixed: Size) {
   }
 }
 
+// Roughly what the planner will need for the answer. It looks at the whole town for each trip,
+// for each block of a pass, and for each street's cones.
+fn work_to_plan(running_order: Order) -> Work {
+  Job { network, passes, .. } = running_order.job
+  steps = running_order.plan.steps
+  trips = passes.size + steps.count(step => step.action is :refill) + 1
+  hops = passes.sum(pass => pass.hops.size)
+  150 * trips * (network.corners.size + network.blocks.size)
+    + 3 * hops * network.blocks.size
+    + 5 * network.streets.size * (network.blocks.size + hops + steps.size)
+    + 5 * passes.size * (passes.size + running_order.job.holds.size)
+}
+
 // Returns the order as it is if there's none better.
 pub fn suggest(running_order: Order, limit: Work = work_limit) -> Suggestion {
-  var search = Search(running_order, limit), as_it_is = copy search.best
-  if as_it_is.size > few_passes { search.explore() }
+  var as_it_is = List.filled_by(running_order.job.passes.size, from => Place { from })
+  to_spare = limit - work_to_plan(running_order)
+  if to_spare <= 0 { return Suggestion { places: as_it_is, is_cut_short: true } }
+
+  // A job of this size has to settle. It fits in the processor's cache, so its work is quicker.
+  is_small = as_it_is.size <= 30 and running_order.job.network.corners.size <= 100
+  var search = Search(running_order, if is_small { 2 * to_spare } else { to_spare })
+  if as_it_is.size > few_passes { search.explore(to_spare / 2) }
 
   // Even if every order is to be tried, a good one lets most of the rest be dropped early.
   search.settle()

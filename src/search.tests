@@ -71,7 +71,7 @@ test "a job with too many passes to search still has each color painted together
     "p{at}: {["white, A B", "yellow, B A", "white, B A"][at % 3]}, dry 0 min, 0.1 gal/mi"
   })
 
-  found = suggested(samples.six_corners_text(passes.map(pass => pass[..])), 5_000_000)
+  found = suggested(samples.six_corners_text(passes.map(pass => pass[..])), 50_000_000)
   expect found.plan.steps.count(step => step.action is :flush(_)) <= 2
 }
 
@@ -115,15 +115,26 @@ fn nearby_orders(town: Town, passes: [Pass]) -> List<List<Pass>> {
   orders
 }
 
-// The suggested order, which has to be an allowed one and no worse than the town's.
-fn model_suggestion(town: Town, limit: Work = work_limit) -> List<Pass> {
+// The suggested order, which has to be an allowed one.
+fn suggested_passes(town: Town, limit: Work = work_limit) -> List<Pass> {
   places = suggest(open(town.job_text()), limit).places
   expect places.map(place => place.from).sorted() == List.filled_by(town.passes.size, at => at)
 
   passes = places.map(place => directions(town, town.passes[place.from])[Int(place.is_reversed)])
   expect town.keeps_holds(passes)
+  passes
+}
+
+// The same, and the crew has to find it better than the town's if it's another.
+fn model_suggestion(town: Town, limit: Work = work_limit) -> List<Pass> {
+  passes = suggested_passes(town, limit)
   expect passes == town.passes or model_score(town, passes) < model_score(town, town.passes)
   passes
+}
+
+// For where the crew would be too slow.
+fn planned_score(town: Town, passes: [Pass]) -> Score {
+  open(Town { ..town, passes }.job_text()).score()
 }
 
 // At most this many passes, with or without deadlines, holds and marks.
@@ -153,7 +164,7 @@ test "with six, the planner finds none" {
     found = suggested(town.job_text())
     for other in all_orders(town, town.passes) {
       if not town.keeps_holds(other) { continue }
-      expect found.score() <= open(Town { ..town, passes: other }.job_text()).score()
+      expect found.score() <= planned_score(town, other)
     }
 
     tried += 1
@@ -172,13 +183,27 @@ test "with more, no move or reversal of one pass betters the suggestion" (seed: 
   }
 }
 
-test "wherever the work runs out, the suggestion is allowed and no worse" (seed: u64, limit: u16) {
-  town = limited_town(seed, 8)
-  if crew.is_possible(town) {
-    expect model_suggestion(town, limit).size == town.passes.size
+test "nor does one with thirty passes on a hundred corners, as the planner finds" {
+  set_time_limit(120s)
+  var town = towns.random_city(1).with_deadlines(1).with_holds(1)
+  for at, edit pass in town.passes { pass.is_either_way = at % 2 == 0 }
+
+  passes = suggested_passes(town)
+  score = planned_score(town, passes)
+  for other in nearby_orders(town, passes) {
+    if town.keeps_holds(other) { expect score <= planned_score(town, other) }
   }
 }
 
+test "wherever the work runs out, the suggestion is allowed and no worse" (seed: u64, spare: u16) {
+  town = limited_town(seed, 8)
+  if not crew.is_possible(town) { return }
+  passes = model_suggestion(town, work_to_plan(open(town.job_text())) + spare)
+  expect passes.size == town.passes.size
+}
+
 test "a search says whether it was cut short" {
-  expect suggest(open(short_job), 1000).is_cut_short and not suggest(open(short_job)).is_cut_short
+  job = open(short_job)
+  expect suggest(job, work_to_plan(job) + each(-1, 1000)).is_cut_short
+  expect not suggest(job).is_cut_short
 }

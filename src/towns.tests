@@ -426,3 +426,35 @@ pub fn Town.keeps_holds(self, passes: [Pass]) -> Bool {
 
   true
 }
+
+// Thirty passes on a hundred corners. Most inner streets are one-way.
+pub fn random_city(seed: u64) -> Town {
+  var town = random_town(seed), rng = random.new(seed)
+  town.corners = List.filled_by(100, at => {
+    Corner {
+      name: "c{at}",
+      east: at % 10 * 500 + rng.below(200),
+      north: at / 10 * 700 + rng.below(200),
+    }
+  })
+
+  town.blocks = List.filled_by(180, at => {
+    (line, along) = (at % 90 / 9, at % 9)
+    link: Link = if line is 0 | 9 {
+      :two_way
+    } else {
+      [Link.forward, Link.backward, Link.two_way][line % 3]
+    }
+
+    if at < 90 {
+      Block { from: 10 * line + along, to: 10 * line + along + 1, street: "Row {line}", link }
+    } else {
+      Block { from: 10 * along + line, to: 10 * along + line + 10, street: "Column {line}", link }
+    }
+  })
+
+  town.passes.clear()
+  while town.passes.size < 30 { town.add_random_pass(edit rng) }
+  for color in colors { town.tanks[color] = town.random_tank(edit rng, color) }
+  town
+}

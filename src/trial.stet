@@ -9,8 +9,8 @@ import ./roads { Roads, SpotId, Work }
 import ./streets { CornerId, StreetId }
 import ./wet
 
-const work_per_turn = 8
-const work_per_spot = 2
+const work_per_turn = 25
+const work_per_spot = 3
 
 // A spot or a deadline, and how long after a pass begins something happens there.
 type Offset { id: Size, seconds: Seconds }
@@ -137,6 +137,11 @@ fn Trial.after(self, count: Size) -> (CornerId, Time) {
   (@runs[turn.run].last, turn.start + @runs[turn.run].seconds)
 }
 
+fn Trial.refill(edit self) {
+  @levels.copy_from(@capacities)
+  @count_work(@levels.size)
+}
+
 // The turn that would come next, timed as if no paint were wet. Flushes and refills don't depend on
 // the time.
 inline fn Trial.next_turn(edit self, id: Size) -> Turn {
@@ -157,14 +162,14 @@ inline fn Trial.next_turn(edit self, id: Size) -> Turn {
 
 inline fn Trial.sketch_turn(edit self, id: Size) {
   turn = @next_turn(id)
-  if turn.has_refill { @levels.copy_from(@capacities) }
+  if turn.has_refill { @refill() }
   @levels[@runs[id].tank] -= @runs[id].need
   @turns.push(turn)
 }
 
 // The score if the turns began when they say, and nothing were in the way of the drive home.
 fn Trial.sketched_score(edit self) -> Score {
-  var last_dry = 0, lateness = 0, count = @deadlines.size
+  var last_dry = 0, lateness = 0, work = work_per_spot * @deadlines.size
   @reopens_at.fill(0)
   for turn in @turns {
     run = @runs[turn.run]
@@ -173,14 +178,14 @@ fn Trial.sketched_score(edit self) -> Score {
       @reopens_at[id] = max(@reopens_at[id], turn.start + seconds)
     }
 
-    count += 1 + run.reopens.size
+    work += work_per_turn + work_per_spot * run.reopens.size
   }
 
   for id, due in @deadlines {
     if @reopens_at[id] > due { lateness += @reopens_at[id].round_up(60) - due }
   }
 
-  @count_work(work_per_spot * count)
+  @count_work(work)
   (corner, free_at) = @after(@turns.size)
   Score {
     lateness,
@@ -215,7 +220,7 @@ fn Trial.paint_next(edit self) -> Time {
     @dry_at[id] = start + seconds
   }
 
-  @roads.work += 4 * work_per_turn + work_per_spot * (run.enters.size + 2 * run.dries.size)
+  @roads.work += 2 * work_per_turn + work_per_spot * (run.enters.size + 2 * run.dries.size)
   start
 }
 
@@ -224,7 +229,7 @@ fn Trial.paint_next(edit self) -> Time {
 // Wet paint only ever delays the truck, so a sketch's score is never worse than the true one.
 pub fn Trial.score_below(edit self, places: [Place], bar: Score, limit: Work) -> Score? {
   @turns.clear()
-  @levels.copy_from(@capacities)
+  @refill()
   var kept = 0
   for at, place in places {
     if @work() > limit { return none }
@@ -255,7 +260,7 @@ pub fn Trial.score_below(edit self, places: [Place], bar: Score, limit: Work) ->
 // Begins an order that's built a pass at a time.
 pub fn Trial.start_over(edit self) {
   @turns.clear()
-  @levels.copy_from(@capacities)
+  @refill()
   @rewind(0)
 }
 
@@ -264,6 +269,11 @@ pub fn Trial.soonest_start(edit self, place: Place) -> Time {
   arrival = @next_turn(run_of(place)).start
   @count_work(work_per_spot * @runs[run_of(place)].enters.size)
   @runs[run_of(place)].first_chance(arrival, @dry_at)
+}
+
+// What `soonest_start` takes for every pass in both directions.
+pub fn Trial.work_to_compare_all(self) -> Work {
+  @runs.sum(run => work_per_turn + work_per_spot * run.enters.size)
 }
 
 pub fn Trial.add(edit self, place: Place) {
