@@ -1,6 +1,6 @@
 // The state of the interface, and what the foreman can do to it. There are no ports here.
 import ./clock { Seconds, Time }
-import ./job { Pass }
+import ./job { Job, Pass }
 import ./order { Edit, Order, Place, Score }
 import ./search
 import ./words
@@ -167,19 +167,29 @@ fn App.follow_pass(edit self, places: [Place]) {
   if @selected < places.size { @selected = order.position_in(places, @selected) }
 }
 
+// Since `before`, the passes have just been rearranged, which is the next edit to undo,
+// and the same pass is selected. Or else the order and the selection are as they were.
+spec fn App.has_at_most_rearranged(self, before: App) -> Bool {
+  if @edits == before.edits {
+    return identical(@order, before.order) and @selected == before.selected
+  }
+
+  @edits.last() is some(change)
+    and change is :rearrange(places)
+    and @edits == before.edits + [change]
+    and change.leads(before.order.job.passes, @order.job.passes)
+    and identical(@order.job, Job { ..before.order.job, passes: @order.job.passes })
+    and if before.selected < places.size {
+      places.get(@selected)?.from == before.selected
+    } else {
+      @selected == before.selected
+    }
+}
+
 // Takes a suggested order if the planner finds that it's better, whatever the search made of it.
 fn App.consider(edit self, places: [Place]) {
-  spec before = old self
-  claim if @edits == before.edits {
-    identical(self, App { ..before, notice: @notice })
-  } else {
-    @edits.last() is some(:rearrange(made))
-      and made == places
-      and @edits == before.edits + [Edit.rearrange(made)]
-      and Edit.rearrange(made).leads(before.order.job.passes, @order.job.passes)
-      and @order.score() < before.order.score()
-      and (if before.selected < places.size { places[@selected].from == before.selected })
-  }
+  claim @has_at_most_rearranged(old self)
+  claim @edits == old @edits or @order.score().beats((old @order).score())
 
   @notice = :info("Found no better order.{still_late(@order)}")
 
@@ -203,6 +213,9 @@ fn App.consider(edit self, places: [Place]) {
 }
 
 pub fn App.suggest(edit self) {
+  claim @has_at_most_rearranged(old self)
+  claim @edits == old @edits or @order.score().beats((old @order).score())
+
   suggestion = search.suggest(@order)
   @consider(suggestion.places)
   if suggestion.is_cut_short and @notice is some(:info(text)) {

@@ -28,9 +28,18 @@ fn check_places(places: [Place], passes: [Pass]) {
   claim are_allowed(places, passes)
 
   if places.size != passes.size { panic("a new order has as many passes as the old") }
+  for at, place in places {
+    pass = passes[place.from]
+    if position_in(places, place.from) != at { panic("a new order has {pass.name} just once") }
+    if place.is_reversed and not pass.is_either_way { panic("{pass.name} has one direction") }
+  }
+
   for from, pass in passes {
-    at = places.find_where(place => place.from == from) else panic("a new order has every pass")
-    if places[at].is_reversed and not pass.is_either_way { panic("{pass.name} has one direction") }
+    invariant every done in 0..from {
+      any place in places { place.from == done }
+    }
+
+    if not places.any(place => place.from == from) { panic("a new order has {pass.name}") }
   }
 }
 
@@ -118,7 +127,18 @@ pub data Score { lateness: Seconds, all_open: Time, back: Time }
 
 Score is Ordered
 
+pub spec fn Score.beats(self, other: Score) -> Bool {
+  if @lateness != other.lateness { return @lateness < other.lateness }
+  if @all_open != other.all_open { @all_open < other.all_open } else { @back < other.back }
+}
+
 pub fn Order.score(self) -> Score {
+  claim result.lateness == @lateness() and result.back == @plan.end
+  claim result.all_open % 60 == 0
+    and every found in @reopenings { found.line.dry_at <= result.all_open }
+  claim @reopenings.is_empty()
+    or any found in @reopenings { found.line.dry_at > result.all_open - 60 }
+
   last_dry = @reopenings.last()?.line.dry_at else 0
   Score { lateness: @lateness(), all_open: last_dry.round_up(60), back: @plan.end }
 }
