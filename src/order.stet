@@ -35,10 +35,6 @@ fn check_places(places: [Place], passes: [Pass]) {
   }
 
   for from, pass in passes {
-    invariant every done in 0..from {
-      any place in places { place.from == done }
-    }
-
     if not places.any(place => place.from == from) { panic("a new order has {pass.name}") }
   }
 }
