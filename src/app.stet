@@ -154,12 +154,12 @@ fn changes(before: Score, after: Score, start: Time) -> Text {
   ].join(", ")
 }
 
-// Names the street that's late by the most, if any is.
+// Names the street that's late by the most, if any is. On a line of its own, the name isn't broken.
 fn still_late(running_order: Order) -> Text {
   night = running_order.job
   worst = running_order.reopenings.max_by(found => found.lateness(night)) else return ""
   if worst.lateness(night) == 0 { return "" }
-  " {night.network.streets[worst.street]} is still late, by {clock.span(worst.lateness(night))}."
+  "\n{night.network.streets[worst.street]} is still late, by {clock.span(worst.lateness(night))}."
 }
 
 // The selection stays on the same pass, or on the drive home.

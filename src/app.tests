@@ -13,7 +13,7 @@ test "a better order is taken, and the notice says what it changed" {
   expect state.names()
     == ["Main north edge", "2nd center", "3rd center", "Main center", "Canal lane"]
   expect state.notice == :info(
-    "Reordered. Lateness 49m → 16m, All open 00:11 → 23:46, Back 23:53 → 23:37. "
+    "Reordered. Lateness 49m → 16m, All open 00:11 → 23:46, Back 23:53 → 23:37.\n"
       + "Main St is still late, by 16m."
   )
 }
@@ -38,4 +38,10 @@ test "one undo takes a suggestion back, and the selection stays on its pass both
 
   state.undo()
   expect state == App { ..before, notice: state.notice } and state.is_saved()
+}
+
+test "an order that only gets the truck back sooner is better, and the notice has the seconds" {
+  before = Score { lateness: 0, all_open: 3600, back: 1790 }
+  expect changes(before, Score { ..before, back: 1789 }, 0)
+    == "Lateness still none, All open still 01:00, Back 00:29:50 → 00:29:49"
 }

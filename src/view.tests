@@ -304,7 +304,7 @@ test "o does nothing while q is asking" { expect after("Jqo").0.order == after("
 test "after o, the top line has what's still late, and the notice names it" {
   screen = screen_after("o", samples.main_st_due)
   expect screen.lines()[0].contains("All open 23:46  Late 16m")
-  expect screen.replace("\n", " ").contains("Main St is still late, by 16m.")
+  expect screen.lines()[23] == "Main St is still late, by 16m."
 }
 
 test "after o, every street can be on time" {
