@@ -46,6 +46,7 @@ None.
 - `o` leaves the page as it is, so `u` undoes a suggestion on any page. It undoes other edits only on the order's page.
 - Keys that are pressed during a search take effect when it ends, even Ctrl-C.
 - A search is limited by a count of its work and not by the clock, so that a job gets the same suggestion on any machine. If a job is so large that the limit comes before the search has tried all that README.md promises, the notice says so.
+- A job that would take several seconds just to plan isn't searched, and gets that notice too.
 - The notice after a search names the street that's late by the most.
 - Saving leaves line endings and a byte-order mark where they are. It's refused if the file has changed since it was opened or last saved, except by the program's own failed saves.
 - A save waits up to 3 seconds for another run that's saving the same job, and then fails.

@@ -6,13 +6,14 @@ A terminal program for a road striping foreman. He reorders and reverses the nig
     tmp/main examples/old-town.job            # opens the screen, best at 80 by 24 or more
     tmp/main examples/old-town.job --print    # just prints the crew's sheet
 
-The example starts in a poor order, with five flushes and 40 minutes of waiting.
+The example starts in a poor order, with five flushes and 40 minutes of waiting. Press `o` for a better one.
 
 | Key | What it does |
 |-|-|
 | ↑ ↓ or `k` `j` | select a pass |
 | `K` `J` | move it earlier or later |
 | `r` | reverse it |
+| `o` | look for a better order |
 | `u` | undo |
 | `m` | enlarge the map, or shrink it again |
 | Tab | go from the order to the cones and the sheet |
@@ -55,6 +56,28 @@ Streets meet only at a corner that both list. A job doesn't open if two blocks c
 
 The truck can't turn there, and paint on one block neither closes nor cones the other. It makes no difference which block is on top, or which way round its corners are given. A block that crosses two others needs two lines.
 
+A permit's deadline, and a pass that has to follow another, each take a line:
+
+    open Mill Rd: by 23:30     # The first time after the start that the clock shows it.
+    hold Hill edge: after Mill center
+
+A street is late by the minutes that its cone time is past its deadline, and one without cones is never late. The sheet and the screen mark it, and the top line has the total. A deadline changes no route or time, and a late job still opens, saves and prints.
+
+A hold keeps the first pass somewhere after the second, and their names have to match exactly. A move that would break a hold is refused, and a job whose order breaks one doesn't open.
+
+## The suggestion
+
+`o` looks for a better order and puts it on the screen. Better means fewer minutes late in total, then an earlier minute for All open, and then the truck back at an earlier second. One `u` undoes it, and nothing is saved until `s`.
+
+It keeps every hold, and reverses only a pass that `r` could reverse and whose line has this mark:
+
+    pass Mill center: yellow, A B C, dry 25 min, 33 gal/mi, either way
+
+- With six passes or fewer, the answer is the best there is.
+- With up to 30 passes on 100 corners, no move of one pass, or reversal of one marked pass, would better it.
+- It takes about ten seconds at most. That comes before the two promises above, so a huge job may gain less, and one that takes seconds just to plan isn't searched. The notice says when a search was cut short.
+- The same job in the same order always gets the same suggestion.
+
 ## What's proved
 
 For any job as it was read, and after any edits, these hold of the planned steps. src/rules.stet and src/cones.stet state them.
@@ -69,7 +92,10 @@ For any job as it was read, and after any edits, these hold of the planned steps
 These are proved too.
 
 - **The streets.** In a job that's been read, each block is as long as its corners are apart, rounded up to a foot. No two blocks join the same corners, and no two corners are in one place. Two blocks touch only at a corner that both list, or at a marked bridge.
-- **Edits.** A move exchanges the selected pass with its neighbor. A reversal gives the same pass, run backward over the same blocks. Neither changes anything else in the job. An undo makes the last edit again, which puts the order back, and a refused edit leaves the order as it was.
+- **Edits.** A move exchanges the selected pass with its neighbor. A reversal gives the same pass, run backward over the same blocks. Neither changes anything else in the job. An undo makes the opposite of the last edit, which puts the order back, and a refused edit leaves the order as it was.
+- **Holds.** The order that the screen, the sheet and a save draw on keeps every hold. A hold refuses a move only if that would exchange its own two passes, and never refuses a reversal.
+- **Lateness.** A street's lateness is above zero exactly when its paint is dry after its deadline, and is that gap rounded up to a minute. Adding up the total is only tested.
+- **Suggestions.** `o` either leaves the order as it is, or puts a strictly better one in its place as a single edit, with the same pass selected. That has every pass exactly once, and reverses only those marked `either way`. These hold because the search's answer is checked and planned in full on every call. That the search finds a good order is only tested.
 - **Refusals.** A pass is refused as one that can't be painted only if it leaves the blocks or goes the wrong way, has no tank or needs more than a full one, or comes back to its own line, which needn't still be wet. A move is never refused for that reason.
 - **What the screen and the sheet draw on.** The steps that are looked up for a pass are all of its own, and no others. The record of paint behind the map has just the earlier passes' lines, each with the time that it's dry.
 - **Files.** Only saving the order and writing the sheet change a file. The sheet is written only after a check that it isn't the job file. A save leaves the order on the screen as it is, and afterward it counts as saved if the save worked, and not otherwise.
@@ -82,6 +108,9 @@ The proofs are about calls that return, so they don't rule out a panic. They sto
 - The crew also tests that routes are the quickest, that no wait, flush or refill is needless, and that a job is refused for want of a route only if there's none.
 - After generated keys in such towns, the order, the times on each page, and the map's wet marks and names agree with that crew's. No move or undo is refused there, and a reversal only when NOTES.md says so. Where the map puts a corner, and the look of the screen, are tested by examples.
 - In generated towns, a job is refused for a crossing only if the two blocks that it names do cross, and it opens once each message's bridge line has been copied in. A script does that on a grid of 70 by 70 corners.
+- With deadlines and holds in those towns, the crew agrees with the sheet and the screen on what's late and by how much, and a move is refused just when it would break a hold.
+- The search's quick scores are the planner's, in generated towns. Trying every order there finds none better than a suggestion for up to six passes. Trying every move and reversal finds none better for up to eight, or in one town of 30 passes on 100 corners.
+- A script presses `o` on a grid of 70 by 70 corners with 420 passes. The screen says that it's searching, the answer comes within ten seconds, and a fresh run gives the same one.
 - Mistakes in a job file are tested by examples, and a street that skips a corner in several directions.
 - In generated layouts of a job file, any order is saved with only its pass lines moved, and opens again as the same order with the same sheet.
 - With a disk that fails at any call of a save, and with more edits and failures after it, the file stays whole, the next sound save works, and the order counts as saved only if the file holds it. A power cut is tested too, and so are saves among someone else's changes, which are left alone, and a save while another run is stuck in its own.
