@@ -316,3 +316,14 @@ test "after o, every street can be on time" {
 test "o finds nothing in a job with no passes" {
   expect screen_after("o", samples.six_corners).contains("Found no better order.")
 }
+
+test "an o that comes just as a search begins starts another, which ends too" {
+  var state = open(samples.short_job), session = ui.Session.new((80, 24))
+  for keys in ["o", "o", ""] {
+    session.advance(1ms)
+    session.send_keys(keys)
+    _ = render(edit session, edit state)
+  }
+
+  expect not state.is_searching and state.notice == :info("Found no better order.")
+}
