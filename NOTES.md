@@ -1,7 +1,7 @@
 # Notes
 
 ## Open questions
-None.
+- What should the crew do if a street's paint isn't dry by its set time? The ticket says that the set time is the cone time, but that would open the street on wet paint, against rule 6. So rule 6 wins: the cones stay until the paint is dry, and the street is shown as one that misses a `by` time is, with `due` and `LATE` and without `set`.
 
 ## Rules that must always hold
 1. The truck never drives or paints over a line before it has dried.
@@ -17,7 +17,8 @@ None.
 11. A suggestion has every pass exactly once, reverses only those marked `either way`, and is never worse than the order that it replaces.
 12. No order that's shown, printed or saved breaks a hold.
 13. A street is marked late exactly when its cones come up after its deadline.
-14. A deadline changes no route or time.
+14. A `by` deadline changes no route or time. A set time changes no route, none of the truck's times, and no other street's cone time.
+15. No street's cones come up before its set time, and they come up at that minute if its paint is dry by then.
 
 ## Other rules
 - A wet line closes its whole block, in both directions, and every corner that it runs through. It stops short of its first and last corners, so those stay open.
@@ -40,8 +41,9 @@ None.
 - A pass that comes back to its own line is refused, wet or dry, and has to be split in two.
 - A pass whose corner, block or tank is nowhere in the file is refused with its line number. Any line that's miswritten is reported first, since it may be the one that the pass needs.
 - Reversing a pass is refused if it would then go against a one-way block, or end in a corner that it has run through, wet or dry. Moving one is refused only if it would break a hold.
-- A deadline at the very minute of the start is 24 hours later, and is shown with `+1d`. Lateness of an hour or more is shown as other durations are, as in `1h05m`.
-- An `open` or `hold` line is refused with its line number if it's miswritten, names a street or pass that isn't in the file, holds a pass after itself, repeats a hold or gives a street a second deadline. If the order breaks several holds, the message names the first.
+- A deadline or set time at the very minute of the start is 24 hours later, and is shown with `+1d`. Lateness of an hour or more is shown as other durations are, as in `1h05m`.
+- An `open` or `hold` line is refused with its line number if it's miswritten, names a street or pass that isn't in the file, holds a pass after itself, repeats a hold or gives a street a second deadline, whether each is `by` or `at`. If the order breaks several holds, the message names the first.
+- The cones page and panel name the last pass to dry on a street, even if the street then waits for its set time.
 - While a street is late, the top line leaves out the waits, flushes and refills unless all of it fits.
 - `o` leaves the page as it is, so `u` undoes a suggestion on any page. It undoes other edits only on the order's page.
 - Keys that are pressed during a search take effect when it ends, even Ctrl-C.
