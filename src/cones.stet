@@ -5,8 +5,9 @@ import ./plan { Step, Stripe }
 import ./streets { CornerId, Network, StreetId }
 import ./wet { Line }
 
-// `line` is the last to dry. If that only crosses the street, `crossing` is where.
-pub data Reopening { street: StreetId, line: Line, crossing: CornerId? }
+// `line` is the last to dry. If that only crosses the street, `crossing` is where. `cone_time` is
+// to the second, and is rounded up to a minute wherever it's shown.
+pub data Reopening { street: StreetId, cone_time: Time, line: Line, crossing: CornerId? }
 
 pub spec fn is_on(network: Network, street: Int, corner: CornerId) -> Bool {
   any block in network.blocks {
@@ -44,7 +45,7 @@ pub spec fn is_dry_by(network: Network, steps: [Step], street: Int, time: Time?)
 
 // No street is listed too early, and only one that no paint touches is left out.
 pub spec fn is_safe(network: Network, steps: [Step], reopenings: [Reopening]) -> Bool {
-  (every found in reopenings { is_dry_by(network, steps, found.street, found.line.dry_at) })
+  (every found in reopenings { is_dry_by(network, steps, found.street, found.cone_time) })
     and every street in 0..network.streets.size {
       is_dry_by(network, steps, street, none)
         or any listed in reopenings { listed.street == street }
@@ -63,9 +64,7 @@ pub spec fn is_prompt(network: Network, steps: [Step], found: Reopening) -> Bool
 
 // The screen gives the last time in the list as "All open".
 pub spec fn ends_with_latest(reopenings: [Reopening]) -> Bool {
-  every found in reopenings {
-    found.line.dry_at <= reopenings[reopenings.size - 1].line.dry_at
-  }
+  every found in reopenings { found.cone_time <= reopenings[reopenings.size - 1].cone_time }
 }
 
 fn corners_on(network: Network, street: StreetId) -> Set<CornerId> {
@@ -90,7 +89,7 @@ fn corners_on(network: Network, street: StreetId) -> Set<CornerId> {
 
 // Returns none if no paint touches the street, so that it needs no cones.
 pub fn reopening(network: Network, steps: [Step], street: StreetId) -> Reopening? {
-  claim is_dry_by(network, steps, street, result?.line.dry_at)
+  claim is_dry_by(network, steps, street, result?.cone_time)
   claim if result is some(answer) {
     answer.street == street and is_prompt(network, steps, answer)
   }
@@ -106,7 +105,8 @@ pub fn reopening(network: Network, steps: [Step], street: StreetId) -> Reopening
 
       line = Line { pass: step.turn, dry_at: leg.end + stripe.pass.drying_time }
       if last is some(found) and found.line.dry_at >= line.dry_at { continue }
-      last = Reopening { street, line, crossing: if is_along { none } else { leg.hop.to } }
+      crossing: CornerId? = if is_along { none } else { leg.hop.to }
+      last = Reopening { street, cone_time: line.dry_at, line, crossing }
     }
   }
 
@@ -123,18 +123,18 @@ pub fn schedule(network: Network, steps: [Step]) -> List<Reopening> {
     if reopening(network, steps, street) is some(found) { reopenings.push(found) }
   }
 
-  reopenings.sort_by(found => found.line.dry_at)
+  reopenings.sort_by(found => found.cone_time)
   reopenings
 }
 
 // How far the street's cone time, which is rounded up to a minute, is past its deadline.
 pub fn Reopening.lateness(self, night: Job) -> Seconds {
   claim result >= 0 and result % 60 == 0
-  claim (result > 0) == (night.deadlines.get(@street) is some(due) and @line.dry_at > due)
+  claim (result > 0) == (night.deadlines.get(@street) is some(due) and @cone_time > due)
   claim if result > 0 and night.deadlines.get(@street) is some(due) {
-    due + result - 60 < @line.dry_at <= due + result
+    due + result - 60 < @cone_time <= due + result
   }
 
   due = night.deadlines.get(@street) else return 0
-  max(@line.dry_at.round_up(60) - due, 0)
+  max(@cone_time.round_up(60) - due, 0)
 }

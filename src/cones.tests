@@ -12,7 +12,7 @@ fn outline(passes: [Str]) -> Text {
       ""
     }
 
-    "{network.streets[found.street]} {found.line.dry_at / 60}{crossing}"
+    "{network.streets[found.street]} {found.cone_time / 60}{crossing}"
   })
 
   rows.join(", ")
@@ -52,6 +52,6 @@ test "a street in two pieces has one cone time, even if its name is typed anothe
     ]).replace("West:", "West End:") + "\ncorner G 0 -5280\nstreet {typed}: D - G"
   )
   expect schedule(night.network, plan.make(night).steps)
-      .map(found => "{night.network.streets[found.street]} {found.line.dry_at / 60}")
+      .map(found => "{night.network.streets[found.street]} {found.cone_time / 60}")
     == ["West End 50"]
 }

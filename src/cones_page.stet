@@ -34,12 +34,12 @@ pub fn show(running_order: Order, edit selected: Size) {
   selected = ui.table_list("cones", shown, reopenings.size, selected, (row, column) => {
     reopening = reopenings[row]
     match column {
-      0 => ui.label(clock.to_the_minute(reopening.line.dry_at, night.start))
+      0 => ui.label(clock.to_the_minute(reopening.cone_time, night.start))
       1 => ui.label(night.network.streets[reopening.street])
       2 => ui.label(words.last_line(night.network, reopening))
       3 => ui.progress_bar(
-        reopening.line.dry_at - night.start,
-        last.line.dry_at - night.start,
+        reopening.cone_time - night.start,
+        last.cone_time - night.start,
         styles.stop,
       )
       else => ui.label(
@@ -55,7 +55,7 @@ pub fn panel(running_order: Order, selected_pass: Size) {
   night = running_order.job
   ui.panel("Cones up", width: :percent(38), children: () => {
     for reopening in running_order.reopenings {
-      time = clock.to_the_minute(reopening.line.dry_at, night.start)
+      time = clock.to_the_minute(reopening.cone_time, night.start)
       style = if reopening.line.pass == selected_pass { styles.stop } else { tui.Style {} }
       text = "{time} {night.network.streets[reopening.street]} #{reopening.line.pass + 1}"
 

@@ -131,12 +131,12 @@ pub spec fn Score.beats(self, other: Score) -> Bool {
 pub fn Order.score(self) -> Score {
   claim result.lateness == @lateness() and result.back == @plan.end
   claim result.all_open % 60 == 0
-    and every found in @reopenings { found.line.dry_at <= result.all_open }
+    and every found in @reopenings { found.cone_time <= result.all_open }
   claim @reopenings.is_empty()
-    or any found in @reopenings { found.line.dry_at > result.all_open - 60 }
+    or any found in @reopenings { found.cone_time > result.all_open - 60 }
 
-  last_dry = @reopenings.last()?.line.dry_at else 0
-  Score { lateness: @lateness(), all_open: last_dry.round_up(60), back: @plan.end }
+  latest = @reopenings.last()?.cone_time else 0
+  Score { lateness: @lateness(), all_open: latest.round_up(60), back: @plan.end }
 }
 
 // An edit that breaks a hold or can't be planned is refused, and changes nothing.

@@ -121,7 +121,7 @@ pub fn text(night: Job, planned: Plan, width: Size = page_width) -> Text {
 
   page.add("{clock.to_the_second(planned.end, night.start)}  Done    at {yard}\n\nCONES UP\n")
   for reopening in cones.schedule(night.network, planned.steps) {
-    time = clock.to_the_minute(reopening.line.dry_at, night.start)
+    time = clock.to_the_minute(reopening.cone_time, night.start)
     street = night.network.streets[reopening.street]
     page.add("{time}  {street}, once {words.last_line(night.network, reopening)} is dry")
     for mark in words.deadline_marks(night, reopening) { page.add(", {mark}") }

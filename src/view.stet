@@ -66,7 +66,7 @@ fn header(state: App, width: Size) {
   title = "{if state.is_saved() { "" } else { "*" }}{night.title}"
   var times: List<Text> = ["Back {clock.to_the_minute(planned.end, night.start)}"]
   if state.order.reopenings.last() is some(last) {
-    times.push("All open {clock.to_the_minute(last.line.dry_at, night.start)}")
+    times.push("All open {clock.to_the_minute(last.cone_time, night.start)}")
   }
 
   lateness = state.order.lateness()
