@@ -62,6 +62,17 @@ pub spec fn is_prompt(network: Network, steps: [Step], found: Reopening) -> Bool
   }
 }
 
+// The cones come up as the last line dries, unless the street has a set time that's later.
+pub spec fn waits_only_for_set_time(night: Job, found: Reopening) -> Bool {
+  if night.deadlines.get(found.street) is some(deadline)
+      and deadline.is_set
+      and found.line.dry_at <= deadline.due {
+    found.cone_time == deadline.due
+  } else {
+    found.cone_time == found.line.dry_at
+  }
+}
+
 // The screen gives the last time in the list as "All open".
 pub spec fn ends_with_latest(reopenings: [Reopening]) -> Bool {
   every found in reopenings { found.cone_time <= reopenings[reopenings.size - 1].cone_time }
@@ -88,13 +99,15 @@ fn corners_on(network: Network, street: StreetId) -> Set<CornerId> {
 }
 
 // Returns none if no paint touches the street, so that it needs no cones.
-pub fn reopening(network: Network, steps: [Step], street: StreetId) -> Reopening? {
-  claim is_dry_by(network, steps, street, result?.cone_time)
+pub fn reopening(night: Job, steps: [Step], street: StreetId) -> Reopening? {
+  claim is_dry_by(night.network, steps, street, result?.cone_time)
   claim if result is some(answer) {
-    answer.street == street and is_prompt(network, steps, answer)
+    answer.street == street
+      and is_prompt(night.network, steps, answer)
+      and waits_only_for_set_time(night, answer)
   }
 
-  corners = corners_on(network, street)
+  corners = corners_on(night.network, street)
   var last: Reopening? = none
   for step in steps {
     :paint(stripe) = step.action else continue
@@ -110,31 +123,38 @@ pub fn reopening(network: Network, steps: [Step], street: StreetId) -> Reopening
     }
   }
 
-  last
+  // A set time can keep the cones out longer, but never lifts them from wet paint.
+  var found = try last
+  if night.set_time(street) is some(time) { found.cone_time = max(found.cone_time, time) }
+  found
 }
 
 // Every street that paint touches, soonest first.
-pub fn schedule(network: Network, steps: [Step]) -> List<Reopening> {
-  claim is_safe(network, steps, result) and ends_with_latest(result)
-  claim every found in result { is_prompt(network, steps, found) }
+pub fn schedule(night: Job, steps: [Step]) -> List<Reopening> {
+  claim is_safe(night.network, steps, result) and ends_with_latest(result)
+  claim every found in result { is_prompt(night.network, steps, found) }
+  claim every found in result { waits_only_for_set_time(night, found) }
 
   var reopenings = List<Reopening>()
-  for street in 0..network.streets.size {
-    if reopening(network, steps, street) is some(found) { reopenings.push(found) }
+  for street in 0..night.network.streets.size {
+    if reopening(night, steps, street) is some(found) { reopenings.push(found) }
   }
 
   reopenings.sort_by(found => found.cone_time)
   reopenings
 }
 
+// This is false if the paint is still wet at the set time, so that the street is late.
+pub fn Reopening.is_at_set_time(self, night: Job) -> Bool { night.set_time(@street) == @cone_time }
+
 // How far the street's cone time, which is rounded up to a minute, is past its deadline.
 pub fn Reopening.lateness(self, night: Job) -> Seconds {
   claim result >= 0 and result % 60 == 0
-  claim (result > 0) == (night.deadlines.get(@street) is some(due) and @cone_time > due)
-  claim if result > 0 and night.deadlines.get(@street) is some(due) {
+  claim (result > 0) == (night.deadlines.get(@street)?.due is some(due) and @cone_time > due)
+  claim if result > 0 and night.deadlines.get(@street)?.due is some(due) {
     due + result - 60 < @cone_time <= due + result
   }
 
-  due = night.deadlines.get(@street) else return 0
+  due = night.deadlines.get(@street)?.due else return 0
   max(@cone_time.round_up(60) - due, 0)
 }

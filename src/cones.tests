@@ -5,7 +5,7 @@ import ./samples
 fn outline(passes: [Str]) -> Text {
   night = samples.six_corners_job(passes)
   network = night.network
-  rows = schedule(network, plan.make(night).steps).map(found => {
+  rows = schedule(night, plan.make(night).steps).map(found => {
     crossing = if found.crossing is some(corner) {
       " at {network.corners[corner].name}"
     } else {
@@ -51,7 +51,7 @@ test "a street in two pieces has one cone time, even if its name is typed anothe
       "slow: white, D G, dry 30 min, 1 gal/mi",
     ]).replace("West:", "West End:") + "\ncorner G 0 -5280\nstreet {typed}: D - G"
   )
-  expect schedule(night.network, plan.make(night).steps)
+  expect schedule(night, plan.make(night).steps)
       .map(found => "{night.network.streets[found.street]} {found.cone_time / 60}")
     == ["West End 50"]
 }

@@ -243,13 +243,15 @@ fn Crew.touches(self, paint: Paint, street: Str) -> Bool {
   })
 }
 
-// Each street that paint touches, and the first whole minute when all of that is dry.
+// Each street that paint touches, and the first whole minute when all of that is dry and any set
+// time has come.
 pub fn Crew.reopenings(self) -> Map<Text, Int> {
   var times = Map<Text, Int>()
   for block in @town.blocks {
     on_it = @painted.filter(paint => @touches(paint, block.street))
     if on_it.map(paint => paint.dry_at).max() is some(last) {
-      times[block.street] = last.round_up(60)
+      is_early = @town.set_streets.has(block.street) and last < @town.deadlines[block.street]
+      times[block.street] = if is_early { @town.deadlines[block.street] } else { last.round_up(60) }
     }
   }
 
@@ -274,6 +276,10 @@ pub fn Crew.lateness(self, street: Str) -> Int {
 
 pub fn Crew.total_lateness(self) -> Int { @town.deadlines.keys().sum(street => @lateness(street)) }
 
+pub fn Crew.opens_at_set_time(self, street: Str) -> Bool {
+  @town.set_streets.has(street) and @reopenings().get(street) == @town.deadlines[street]
+}
+
 // Reads "", "due 23:30" or "due 23:30, LATE 49m".
 pub fn Crew.check_marks(self, street: Str, marks: Str) {
   (due, late) = marks.cut_text(", LATE ")
@@ -287,14 +293,22 @@ pub fn Crew.check_marks(self, street: Str, marks: Str) {
   expect is_span_of(late else "0s", @lateness(street))
 }
 
-// Reads lines such as "00:41  Middle, once #1 across B is dry, due 00:45".
+// Reads lines such as "00:41  Middle, once #1 across B is dry, due 00:45", and
+// "00:50  Top, at its set time".
 fn Crew.check_cones(self, cone_lines: Str) {
   var listed = Map<Text, Int>()
   for line in cone_lines.lines() {
     (time, some(rest)) = line.cut_text("  ") else panic("{line} has no street")
+    if rest.strip_suffix(", at its set time") is some(street) {
+      expect not listed.has(street) and @opens_at_set_time(street)
+      listed[street] = @town.read_time(time)
+      continue
+    }
+
     (street, some(reason)) = rest.cut_text(", once ") else panic("{line} gives no reason")
     (last, some(marks)) = reason.cut_text(" is dry") else panic("{line} names no line")
     expect not listed.has(street) and @is_last_to_dry(street, last)
+    expect not @opens_at_set_time(street)
     @check_marks(street, marks.trim_prefix(", "))
     listed[street] = @town.read_time(time)
   }

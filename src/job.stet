@@ -13,8 +13,10 @@ pub type Mph = Decimal(2) where 0 < it <= 1_000_000
 pub type GallonsPerMile = Decimal(2) where 0 < it <= 1_000_000
 pub type Delay = Seconds where 0 <= it <= 60_000_000
 
-// When a street has to be open again. It's a whole minute, as cone times are.
-pub type Deadline = Time where it % 60 == 0
+pub type WholeMinute = Time where it % 60 == 0
+
+// When a street has to be open again. If it's a set time, the street can't open sooner either.
+pub data Deadline { due: WholeMinute, is_set: Bool }
 
 pub data Truck {
   driving_speed: Mph,
@@ -99,6 +101,11 @@ pub fn Hold.is_broken_by(self, passes: [Pass]) -> Bool {
 
   held = passes.find_where(pass => pass.name == @pass) else return false
   passes[held..].any(pass => pass.name == @after)
+}
+
+pub fn Job.set_time(self, street: StreetId) -> WholeMinute? {
+  deadline = try @deadlines.get(street)
+  if deadline.is_set { deadline.due } else { none }
 }
 
 pub spec fn Job.can_paint(self, pass: Pass) -> Bool {

@@ -30,7 +30,7 @@ type WrittenPass {
 type WrittenBridge { line_number: Int, over: [Text; 2], under: [Text; 2] }
 
 // Nor are a deadline's street and a hold's passes.
-type WrittenDeadline { line_number: Int, street: Text, time_of_day: Time }
+type WrittenDeadline { line_number: Int, street: Text, time_of_day: Time, is_set: Bool }
 type WrittenHold { line_number: Int, hold: Hold }
 
 // What the lines so far have said.
@@ -187,9 +187,10 @@ fn Draft.add_bridge(edit self, text: Str, line_number: Int) {
 fn Draft.add_deadline(edit self, text: Str, line_number: Int) {
   wrong = expected("open Main St: by 23:30")
   (street, details) = split_name(text) else fail wrong
-  ("by", time) = split_keyword(details) else fail wrong
-  time_of_day = clock.parse(time) else fail wrong
-  @deadlines.push(WrittenDeadline { line_number, street, time_of_day })
+  (word, time) = split_keyword(details)
+  if word is not "by" | "at" { fail wrong }
+  time_of_day = clock.parse(time) else fail expected("open Main St: {word} 23:30")
+  @deadlines.push(WrittenDeadline { line_number, street, time_of_day, is_set: word == "at" })
 }
 
 fn Draft.add_hold(edit self, text: Str, line_number: Int) {
@@ -244,7 +245,8 @@ fn Draft.look_up_deadlines(self, start: Time) -> Map<StreetId, Deadline> {
       fail Mistake { message: "{@network.streets[street]} already has a deadline", line_number }
     }
 
-    deadlines[street] = clock.first_after(start, written.time_of_day)
+    due = clock.first_after(start, written.time_of_day)
+    deadlines[street] = Deadline { due, is_set: written.is_set }
   }
 
   deadlines

@@ -27,6 +27,7 @@ const street_by_street = """
   # pass old: white, C B, dry 5 min, 4.2 gal/mi
   corner D 0 900
   street Ring: C - D
+  open Ring: at 23:15
   tank yellow 35 gal
   pass ring: yellow, C D, dry 25 min, 33 gal/mi, either way
   street Ring: D - A

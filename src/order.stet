@@ -93,6 +93,7 @@ pub type Order {
   claim cones.is_safe(@job.network, @plan.steps, @reopenings)
     and cones.ends_with_latest(@reopenings)
   claim every found in @reopenings { cones.is_prompt(@job.network, @plan.steps, found) }
+  claim every found in @reopenings { cones.waits_only_for_set_time(@job, found) }
   claim every pass in @job.passes { @job.can_paint(pass) }
   claim every hold in @job.holds { hold.is_kept_by(@job.passes) }
 
@@ -111,7 +112,7 @@ pub fn Order.new(take night: Job) -> Order {
   }
 
   planned = plan.make(night)
-  reopenings = cones.schedule(night.network, planned.steps)
+  reopenings = cones.schedule(night, planned.steps)
   Order { job: night, plan: planned, reopenings }
 }
 

@@ -1,4 +1,5 @@
 // Writes job files for generated towns, and has the model crew follow each printed sheet.
+import random
 import ./crew
 import ./job_file
 import ./plan
@@ -39,6 +40,25 @@ test "a deadline a minute before, at or after a cone time marks just the late st
 
   check(strict)
   expect plan.make(job_file.parse(strict.job_text())) == plan.make(night)
+}
+
+test "a set time moves just its own street's cones, and never onto wet paint" (seed: u64) {
+  town = towns.random_town(seed)
+  if not crew.is_possible(town) { return }
+  night = job_file.parse(town.job_text())
+
+  // Some are a minute before, at or after the minute that the street is dry.
+  var timed = town.with_set_times(seed), rng = random.new(seed)
+  for street, shown in crew.follow(town, sheet.text(night, plan.make(night))).reopenings() {
+    due = shown + 60 * rng.between(-1, 1)
+    if rng.below(2) == 0 and town.start < due <= town.start + 86_400 {
+      timed.deadlines[street] = due
+      timed.set_streets.add(street)
+    }
+  }
+
+  check(timed)
+  expect plan.make(job_file.parse(timed.job_text())) == plan.make(night)
 }
 
 // Otherwise the tests above could pass without trying them.

@@ -12,6 +12,12 @@ pub const main_st_due: Text = "open main  st: by 23:20\n{short_job}"
 pub const three_due: Text =
   "{short_job}open Canal St: by 23:20\nopen Main St: by 00:10\nopen Elm St: by 22:05\n"
 
+pub const canal_st_set: Text = "{short_job}open Canal St: at 00:30\n"
+
+pub const one_set_one_late: Text = "open 2nd  ave: at 23:45\n{short_job}open Main St: by 23:20\n"
+
+pub const elm_st_set: Text = "{short_job}open Canal St: at 23:20\nopen Elm St: at 03:00\n"
+
 pub const second_held: Text = "{short_job}hold 2nd center: after Main center\n"
 
 // Each block is a mile, which takes two minutes to drive and ten to paint. This has 20 lines.

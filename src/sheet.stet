@@ -120,9 +120,14 @@ pub fn text(night: Job, planned: Plan, width: Size = page_width) -> Text {
   }
 
   page.add("{clock.to_the_second(planned.end, night.start)}  Done    at {yard}\n\nCONES UP\n")
-  for reopening in cones.schedule(night.network, planned.steps) {
+  for reopening in cones.schedule(night, planned.steps) {
     time = clock.to_the_minute(reopening.cone_time, night.start)
     street = night.network.streets[reopening.street]
+    if reopening.is_at_set_time(night) {
+      page.add("{time}  {street}, at its set time\n")
+      continue
+    }
+
     page.add("{time}  {street}, once {words.last_line(night.network, reopening)} is dry")
     for mark in words.deadline_marks(night, reopening) { page.add(", {mark}") }
     page.add("\n")

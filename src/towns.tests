@@ -29,6 +29,7 @@ pub data Town {
   tanks: Map<Text, Int>,
   passes: List<Pass> = [],
   deadlines: Map<Text, Int> = Map(),  // Seconds since the midnight before the start.
+  set_streets: Set<Text> = Set(),     // Those whose deadline says "at".
   holds: List<(Text, Text)> = [],     // The first pass has to come after the second.
 }
 
@@ -158,7 +159,8 @@ pub fn Town.job_text(self) -> Text {
   text.add(@bridge_lines().join(""))
   for street, due in @deadlines {
     time = "{due / 3600 % 24}:{(due / 60 % 60).zero_pad(2)}"
-    text.add("open {street.upper_ascii().replace(" ", "  ")}: by {time}\n")
+    word = if @set_streets.has(street) { "at" } else { "by" }
+    text.add("open {street.upper_ascii().replace(" ", "  ")}: {word} {time}\n")
   }
 
   for (held, leader) in @holds { text.add("hold {held}: after {leader}\n") }
@@ -399,6 +401,13 @@ pub fn Town.with_deadlines(self, seed: u64) -> Town {
     if rng.below(4) > 0 { town.deadlines[street] = @start + 60 * minutes }
   }
 
+  town
+}
+
+// The same, and about half of them are set times.
+pub fn Town.with_set_times(self, seed: u64) -> Town {
+  var town = @with_deadlines(seed), rng = random.new(~seed)
+  town.set_streets = Set.of(town.deadlines.keys().filter(_ => rng.below(2) == 0))
   town
 }
 

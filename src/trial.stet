@@ -3,7 +3,7 @@
 //
 // Nothing here is trusted: an order is planned in full before it's shown.
 import ./clock { Seconds, Time }
-import ./job { Deadline, Job, Pass }
+import ./job { Job, Pass }
 import ./order { Place, Score }
 import ./roads { Roads, SpotId, Work }
 import ./streets { CornerId, StreetId }
@@ -39,7 +39,7 @@ pub type Trial {
   roads: Roads,
   runs: List<Run>,  // Each pass forward and then backward.
   capacities: List<Int>,
-  deadlines: List<Deadline>,
+  deadlines: List<Time>,
   painted: List<Painted> = [],
   dry_at: List<Time>,                      // For each spot.
   overwritten: List<(SpotId, Time)> = [],  // What `dry_at` had before, to take passes back.
@@ -119,7 +119,7 @@ pub fn Trial.new(night: Job) -> Trial {
     runs,
     levels: capacities,
     capacities,
-    deadlines: night.deadlines.values(),
+    deadlines: night.deadlines.values().map(deadline => deadline.due),
     reopens_at: List.filled(ids.size, 0),
   }
 }
@@ -283,6 +283,6 @@ pub fn Trial.add(edit self, place: Place) {
 }
 
 // The earliest deadline among the streets that a pass closes.
-pub fn Trial.deadline_for(self, place: Place) -> Deadline? {
+pub fn Trial.deadline_for(self, place: Place) -> Time? {
   @runs[run_of(place)].reopens.map(street => @deadlines[street.id]).min()
 }

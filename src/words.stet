@@ -56,7 +56,7 @@ pub fn last_line(network: Network, reopening: Reopening) -> Text {
 
 // Such as "due 23:30" and "LATE 49m". There are none if the street has no deadline.
 pub fn deadline_marks(night: Job, reopening: Reopening) -> List<Text> {
-  due = night.deadlines.get(reopening.street) else return []
+  due = night.deadlines.get(reopening.street)?.due else return []
   var marks: List<Text> = ["due {clock.to_the_minute(due, night.start)}"]
   lateness = reopening.lateness(night)
   if lateness > 0 { marks.push("LATE {clock.span(lateness)}") }
