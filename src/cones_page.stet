@@ -50,7 +50,7 @@ pub fn show(running_order: Order, edit selected: Size) {
   })
 }
 
-// The streets that the selected pass holds closed stand out.
+// The streets where the selected pass is the last to dry stand out.
 pub fn panel(running_order: Order, selected_pass: Size) {
   night = running_order.job
   ui.panel("Cones up", width: :percent(38), children: () => {

@@ -168,6 +168,8 @@ fn check_cones(lines: [Text], worked: Crew) {
     expect worked.town.read_time(time) == times[at] and reopenings[street] == times[at]
     expect is_span_of(word_after(line, "LATE ") else "0s", worked.lateness(street))
     expect line.contains("LATE") == (worked.lateness(street) > 0)
+    expect line.contains(" set") == worked.opens_at_set_time(street)
+    expect not (line.contains(" set") and line.contains(" due "))
   }
 }
 
@@ -300,6 +302,12 @@ test "the same, in towns whose corners have hyphens" {
 test "the same, in towns with deadlines" {
   seed = u64(each(0..20))
   town = towns.random_town(seed).with_deadlines(seed)
+  check_screens(town, 1, [:later, :reverse_pass, :earlier, :undo], (each(80, 120), 30))
+}
+
+test "the same, in towns with set times" {
+  seed = u64(each(0..20))
+  town = towns.random_town(seed).with_set_times(seed)
   check_screens(town, 1, [:later, :reverse_pass, :earlier, :undo], (each(80, 120), 30))
 }
 

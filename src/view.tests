@@ -209,6 +209,27 @@ test "streets that are on time show their deadlines, and nothing says late" {
   expect screen.lines()[0] == screen_after("", samples.short_job).lines()[0]
 }
 
+test "a set time is marked in its place in the panel and on the cones page, and can be All open" {
+  screen = screen_after(each("", "\t"), samples.canal_st_set)
+  expect screen.lines()[0].contains("All open 00:30") and not screen.contains("Late")
+
+  row = line_with(screen.cut_text("00:11").1 else "", "Canal St")
+  expect row.contains("00:30 Canal St #4 ") and row.trim_suffix("│").ends_with(" set")
+  expect not screen.contains("due")
+}
+
+test "an earlier set time, or one on a street without cones, leaves All open as it was" {
+  expect screen_after("", samples.one_set_one_late).lines()[0].contains("All open 00:11  Late 49m")
+  expect screen_after("", samples.elm_st_set).lines()[0]
+    == screen_after("", samples.short_job).lines()[0]
+}
+
+test "a street that's wet at its set time is shown as one that misses a deadline" {
+  keys = each("", "\t")
+  expect screen_after(keys, samples.main_st_due.replace(": by", ": at"))
+    == screen_after(keys, samples.main_st_due)
+}
+
 test "long names and long nights don't cut the lateness short, or the sign of an unsaved order" {
   job = samples.main_st_due
     .replace("Old Town", "Old Town ".repeat(each(1, 20)))

@@ -54,8 +54,9 @@ pub fn last_line(network: Network, reopening: Reopening) -> Text {
   "#{reopening.line.pass + 1} across {network.corners[corner].name}"
 }
 
-// Such as "due 23:30" and "LATE 49m". There are none if the street has no deadline.
+// Such as "due 23:30" and "LATE 49m", or just "set". There are none if the street has no deadline.
 pub fn deadline_marks(night: Job, reopening: Reopening) -> List<Text> {
+  if reopening.is_at_set_time(night) { return ["set"] }
   due = night.deadlines.get(reopening.street)?.due else return []
   var marks: List<Text> = ["due {clock.to_the_minute(due, night.start)}"]
   lateness = reopening.lateness(night)
