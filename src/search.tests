@@ -35,6 +35,17 @@ test "being less late comes before opening the last street sooner" {
     .starts_with("Canal lane, Main north edge, 2nd center, 3rd center, Main center; 23:41 ")
 }
 
+test "if a set time is All open in every order, the truck's return decides" {
+  found = suggested("{short_job}open Canal St: at 02:00\n")
+  expect outline(found)
+    == "Canal lane, Main north edge, 2nd center, 3rd center, Main center; 02:00 23:20:46"
+  expect suggest(found).places == List.filled_by(5, from => Place { from })
+}
+
+test "a set time on a street that no paint touches changes no suggestion" {
+  expect outline(suggested("{short_job}open Elm St: at 03:00\n")) == outline(suggested(short_job))
+}
+
 test "a suggestion keeps a hold" {
   found = outline(suggested(samples.second_held))
   expect found.cut_text("Main center").1?.contains("2nd center") == true
@@ -146,8 +157,11 @@ fn limited_town(seed: u64, count: Size) -> Town {
   if rng.below(2) > 0 { town.with_holds(seed) } else { town }
 }
 
+// The town as it is, and with set times.
+fn either_town(town: Town, seed: u64) -> Town { each(town, town.with_set_times(seed)) }
+
 test "with a few passes, the model finds no better order" (seed: u64) {
-  town = limited_town(seed, 4)
+  town = either_town(limited_town(seed, 4), seed)
   if not crew.is_possible(town) { return }
   score = model_score(town, model_suggestion(town))
   for other in all_orders(town, town.passes) {
@@ -157,9 +171,11 @@ test "with a few passes, the model finds no better order" (seed: u64) {
 
 test "with six, the planner finds none" {
   set_time_limit(120s)
+  has_set_times = each(false, true)
   var tried = 0
   for seed in 0..40 {
-    town = limited_town(u64(seed), 6)
+    var town = limited_town(u64(seed), 6)
+    if has_set_times { town = town.with_set_times(u64(seed)) }
     if town.passes.size < 6 or not crew.is_possible(town) { continue }
     found = suggested(town.job_text())
     for other in all_orders(town, town.passes) {
@@ -174,7 +190,7 @@ test "with six, the planner finds none" {
 }
 
 test "with more, no move or reversal of one pass betters the suggestion" (seed: u64) {
-  town = limited_town(seed, 8)
+  town = either_town(limited_town(seed, 8), seed)
   if not crew.is_possible(town) { return }
   passes = model_suggestion(town)
   score = model_score(town, passes)
@@ -185,7 +201,7 @@ test "with more, no move or reversal of one pass betters the suggestion" (seed: 
 
 test "nor does one with thirty passes on a hundred corners, as the planner finds" {
   set_time_limit(120s)
-  var town = towns.random_city(1).with_deadlines(1).with_holds(1)
+  var town = either_town(towns.random_city(1).with_deadlines(1).with_holds(1), 1)
   for at, edit pass in town.passes { pass.is_either_way = at % 2 == 0 }
 
   passes = suggested_passes(town)

@@ -3,7 +3,7 @@
 //
 // Nothing here is trusted: an order is planned in full before it's shown.
 import ./clock { Seconds, Time }
-import ./job { Job, Pass }
+import ./job { Deadline, Job, Pass }
 import ./order { Place, Score }
 import ./roads { Roads, SpotId, Work }
 import ./streets { CornerId, StreetId }
@@ -40,6 +40,7 @@ pub type Trial {
   runs: List<Run>,  // Each pass forward and then backward.
   capacities: List<Int>,
   deadlines: List<Time>,
+  last_set_time: Time,  // No order has All open before this.
   painted: List<Painted> = [],
   dry_at: List<Time>,                      // For each spot.
   overwritten: List<(SpotId, Time)> = [],  // What `dry_at` had before, to take passes back.
@@ -101,6 +102,18 @@ fn Run.first_chance(self, ready_at: Time, dry_at: [Time]) -> Time {
   start
 }
 
+// The latest among the streets that paint touches, which are the same in any order, or else 0.
+fn last_set_time(runs: [Run], deadlines: [Deadline]) -> Time {
+  var latest = 0
+  for run in runs {
+    for Offset { id, .. } in run.reopens {
+      if deadlines[id].is_set { latest = max(latest, deadlines[id].due) }
+    }
+  }
+
+  latest
+}
+
 pub fn Trial.new(night: Job) -> Trial {
   roads = Roads(night)
   var ids = Map<StreetId, Size>()
@@ -112,14 +125,16 @@ pub fn Trial.new(night: Job) -> Trial {
   })
 
   capacities = night.truck.tanks.values().map(capacity => capacity.units)
+  deadlines = night.deadlines.values()
   Trial {
     job: night,
     dry_at: List.filled(roads.spot_count(), 0),
+    last_set_time: last_set_time(runs, deadlines),
     roads,
     runs,
     levels: capacities,
     capacities,
-    deadlines: night.deadlines.values().map(deadline => deadline.due),
+    deadlines: deadlines.map(deadline => deadline.due),
     reopens_at: List.filled(ids.size, 0),
   }
 }
@@ -189,7 +204,7 @@ fn Trial.sketched_score(edit self) -> Score {
   (corner, free_at) = @after(@turns.size)
   Score {
     lateness,
-    all_open: last_dry.round_up(60),
+    all_open: max(last_dry.round_up(60), @last_set_time),
     back: free_at + @roads.dry_drive(corner, @job.yard),
   }
 }

@@ -9,7 +9,8 @@ const no_limit = Int.max_value()
 
 fn check(town: Town, seed: u64) {
   if not crew.is_possible(town) { return }
-  night = job_file.parse(town.with_deadlines(seed).job_text())
+  timed = each(town.with_deadlines(seed), town.with_set_times(seed))
+  night = job_file.parse(timed.job_text())
   var trial = Trial(night), rng = random.new(seed)
   var places = List.filled_by(night.passes.size, from => Place { from })
   for _ in 0..12 {

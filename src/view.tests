@@ -334,6 +334,16 @@ test "after o, every street can be on time" {
   expect not screen.contains("LATE") and not screen.contains("still late")
 }
 
+test "o goes by an All open that's a set time, and a second o finds nothing" {
+  job = "{samples.short_job}open Canal St: at 02:00\n"
+  expect screen_after("o", job).lines()[23]
+    == "Reordered. Lateness still none, All open still 02:00, Back 23:53 → 23:21."
+
+  var state = after("o", job).0
+  state.suggest()
+  expect state.notice == :info("Found no better order.")
+}
+
 test "o finds nothing in a job with no passes" {
   expect screen_after("o", samples.six_corners).contains("Found no better order.")
 }
