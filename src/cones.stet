@@ -45,7 +45,8 @@ pub spec fn is_dry_by(network: Network, steps: [Step], street: Int, time: Time?)
 
 // No street is listed too early, and only one that no paint touches is left out.
 pub spec fn is_safe(network: Network, steps: [Step], reopenings: [Reopening]) -> Bool {
-  (every found in reopenings { is_dry_by(network, steps, found.street, found.cone_time) })
+  (every found in reopenings { is_dry_by(network, steps, found.street, found.line.dry_at) })
+    and (every found in reopenings { found.line.dry_at <= found.cone_time })
     and every street in 0..network.streets.size {
       is_dry_by(network, steps, street, none)
         or any listed in reopenings { listed.street == street }
@@ -70,6 +71,19 @@ pub spec fn waits_only_for_set_time(night: Job, found: Reopening) -> Bool {
     found.cone_time == deadline.due
   } else {
     found.cone_time == found.line.dry_at
+  }
+}
+
+// Nobody lifts the cones before the officer comes.
+pub spec fn is_never_early(night: Job, found: Reopening) -> Bool {
+  every street, deadline in night.deadlines {
+    if street == found.street and deadline.is_set { deadline.due <= found.cone_time }
+  }
+}
+
+pub spec fn are_in_order(reopenings: [Reopening]) -> Bool {
+  every later, found in reopenings {
+    every at in 0..later { reopenings[at].cone_time <= found.cone_time }
   }
 }
 
@@ -98,16 +112,16 @@ fn corners_on(network: Network, street: StreetId) -> Set<CornerId> {
   corners
 }
 
-// Returns none if no paint touches the street, so that it needs no cones.
-pub fn reopening(night: Job, steps: [Step], street: StreetId) -> Reopening? {
-  claim is_dry_by(night.network, steps, street, result?.cone_time)
+// When the paint alone would let the street reopen.
+fn once_dry(network: Network, steps: [Step], street: StreetId) -> Reopening? {
+  claim is_dry_by(network, steps, street, result?.line.dry_at)
   claim if result is some(answer) {
     answer.street == street
-      and is_prompt(night.network, steps, answer)
-      and waits_only_for_set_time(night, answer)
+      and answer.cone_time == answer.line.dry_at
+      and is_prompt(network, steps, answer)
   }
 
-  corners = corners_on(night.network, street)
+  corners = corners_on(network, street)
   var last: Reopening? = none
   for step in steps {
     :paint(stripe) = step.action else continue
@@ -123,8 +137,20 @@ pub fn reopening(night: Job, steps: [Step], street: StreetId) -> Reopening? {
     }
   }
 
+  last
+}
+
+// Returns none if no paint touches the street, so that it needs no cones.
+pub fn reopening(night: Job, steps: [Step], street: StreetId) -> Reopening? {
+  claim is_dry_by(night.network, steps, street, result?.line.dry_at)
+  claim if result is some(answer) {
+    answer.street == street
+      and is_prompt(night.network, steps, answer)
+      and waits_only_for_set_time(night, answer)
+  }
+
   // A set time can keep the cones out longer, but never lifts them from wet paint.
-  var found = try last
+  var found = try once_dry(night.network, steps, street)
   if night.set_time(street) is some(time) { found.cone_time = max(found.cone_time, time) }
   found
 }
@@ -132,6 +158,7 @@ pub fn reopening(night: Job, steps: [Step], street: StreetId) -> Reopening? {
 // Every street that paint touches, soonest first.
 pub fn schedule(night: Job, steps: [Step]) -> List<Reopening> {
   claim is_safe(night.network, steps, result) and ends_with_latest(result)
+  claim are_in_order(result)
   claim every found in result { is_prompt(night.network, steps, found) }
   claim every found in result { waits_only_for_set_time(night, found) }
 

@@ -94,6 +94,8 @@ pub type Order {
     and cones.ends_with_latest(@reopenings)
   claim every found in @reopenings { cones.is_prompt(@job.network, @plan.steps, found) }
   claim every found in @reopenings { cones.waits_only_for_set_time(@job, found) }
+  claim every found in @reopenings { cones.is_never_early(@job, found) }
+  claim cones.are_in_order(@reopenings)
   claim every pass in @job.passes { @job.can_paint(pass) }
   claim every hold in @job.holds { hold.is_kept_by(@job.passes) }
 
