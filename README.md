@@ -56,12 +56,15 @@ Streets meet only at a corner that both list. A job doesn't open if two blocks c
 
 The truck can't turn there, and paint on one block neither closes nor cones the other. It makes no difference which block is on top, or which way round its corners are given. A block that crosses two others needs two lines.
 
-A permit's deadline, and a pass that has to follow another, each take a line:
+A permit's deadline or set time, and a pass that has to follow another, each take a line:
 
     open Mill Rd: by 23:30     # The first time after the start that the clock shows it.
+    open Hill St: at 00:30     # A set time, which is read the same way.
     hold Hill edge: after Mill center
 
-A street is late by the minutes that its cone time is past its deadline, and one without cones is never late. The sheet and the screen mark it, and the top line has the total. A deadline changes no route or time, and a late job still opens, saves and prints.
+A street is late by the minutes that its cone time is past its deadline, and one without cones is never late. The sheet and the screen mark it, and the top line has the total. A `by` deadline changes no route or time, and a late job still opens, saves and prints.
+
+A set time keeps the street's cones out until that minute. Its row on the sheet is `00:30  Hill St, at its set time`, the screen marks it `set`, and it counts toward All open. It changes no route, none of the truck's times and no other street's cone time, and a street that no paint touches still has no cones. A set time is the street's deadline too, and a street can have only one. **If the paint isn't dry by the set time, the cones stay until it is,** and the street is marked late as it would be with `by`.
 
 A hold keeps the first pass somewhere after the second, and their names have to match exactly. A move that would break a hold is refused, and a job whose order breaks one doesn't open.
 
@@ -87,7 +90,7 @@ For any job as it was read, and after any edits, these hold of the planned steps
 - Each block that it covers has that block's own street and length, and takes the time that the driving or painting speed needs for it, rounded up to a second.
 - No pass begins without enough paint in its tank to finish, or with another color in the gun. Refills are at the yard, and they and flushes get their full time.
 - Every pass in the list is painted once, whole and without a stop, in the list's order and direction. Each step has its pass's true number, and each pass its tank's true level.
-- A street's cone time is the very second that the last of the night's paint along it and across it is dry. No such street is left off the list, and the last in the list is the latest.
+- A street's cone time is the very second that the last of the night's paint along it and across it is dry, or its set time if that's later. So it's never before either. The list has every street that paint touches and no other, in order of cone time.
 
 These are proved too.
 
@@ -109,7 +112,8 @@ The proofs are about calls that return, so they don't rule out a panic. They sto
 - After generated keys in such towns, the order, the times on each page, and the map's wet marks and names agree with that crew's. No move or undo is refused there, and a reversal only when NOTES.md says so. Where the map puts a corner, and the look of the screen, are tested by examples.
 - In generated towns, a job is refused for a crossing only if the two blocks that it names do cross, and it opens once each message's bridge line has been copied in. A script does that on a grid of 70 by 70 corners.
 - With deadlines and holds in those towns, the crew agrees with the sheet and the screen on what's late and by how much, and a move is refused just when it would break a hold.
-- The search's quick scores are the planner's, in generated towns. Trying every order there finds none better than a suggestion for up to six passes. Trying every move and reversal finds none better for up to eight, or in one town of 30 passes on 100 corners.
+- With set times in those towns, some of them within a minute of the paint's drying, the crew agrees with the sheet on every cone time and on which streets open at their set time, and the truck's plan is the same as without them. The screen is checked against the crew with set times too.
+- The search's quick scores are the planner's, in generated towns with and without set times. Trying every order there finds none better than a suggestion for up to six passes. Trying every move and reversal finds none better for up to eight, or in one town of 30 passes on 100 corners.
 - A script presses `o` on a grid of 70 by 70 corners with 420 passes. The screen says that it's searching, the answer comes within ten seconds, and a fresh run gives the same one.
 - Mistakes in a job file are tested by examples, and a street that skips a corner in several directions.
 - In generated layouts of a job file, any order is saved with only its pass lines moved, and opens again as the same order with the same sheet.
