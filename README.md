@@ -83,27 +83,31 @@ It keeps every hold, and reverses only a pass that `r` could reverse and whose l
 
 ## What's proved
 
-For any job as it was read, and after any edits, these hold of the planned steps. src/rules.stet and src/cones.stet state them.
+These hold of the plan for any job that opens, after any edits. src/rules.stet and src/cones.stet state them.
 
 - The truck enters no painted block, and reaches no corner that a line runs through, until that paint has had its drying time.
 - Its route is unbroken from the yard and back, and never goes the wrong way on a one-way block.
-- Each block that it covers has that block's own street and length, and takes the time that the driving or painting speed needs for it, rounded up to a second.
-- No pass begins without enough paint in its tank to finish, or with another color in the gun. Refills are at the yard, and they and flushes get their full time.
-- Every pass in the list is painted once, whole and without a stop, in the list's order and direction. Each step has its pass's true number, and each pass its tank's true level.
-- A street's cone time is the very second that the last of the night's paint along it and across it is dry, or its set time if that's later. So it's never before either. The list has every street that paint touches and no other, in order of cone time.
+- Each block takes the time that its length needs at the driving or painting speed, rounded up to a second.
+- No pass begins without enough paint in its tank to finish, or with another color in the gun. Refills are at the yard, and refills and flushes get their full time.
+- Every pass is painted once, whole and without a stop, in the list's order and direction. The plan's pass numbers, street names and tank levels are right.
+- A street's cone time is when the last of the night's paint along it and across it is dry, or its set time if that's later. The list has every street that paint touches and no other, in order of cone time. This is proved to the second. Rounding it up to the minute that's shown is only tested.
 
 These are proved too.
 
-- **The streets.** In a job that's been read, each block is as long as its corners are apart, rounded up to a foot. No two blocks join the same corners, and no two corners are in one place. Two blocks touch only at a corner that both list, or at a marked bridge.
-- **Edits.** A move exchanges the selected pass with its neighbor. A reversal gives the same pass, run backward over the same blocks. Neither changes anything else in the job. An undo makes the opposite of the last edit, which puts the order back, and a refused edit leaves the order as it was.
-- **Holds.** The order that the screen, the sheet and a save draw on keeps every hold. A hold refuses a move only if that would exchange its own two passes, and never refuses a reversal.
-- **Lateness.** A street's lateness is above zero exactly when its paint is dry after its deadline, and is that gap rounded up to a minute. Adding up the total is only tested.
-- **Suggestions.** `o` either leaves the order as it is, or puts a strictly better one in its place as a single edit, with the same pass selected. That has every pass exactly once, and reverses only those marked `either way`. These hold because the search's answer is checked and planned in full on every call. That the search finds a good order is only tested.
-- **Refusals.** A pass is refused as one that can't be painted only if it leaves the blocks or goes the wrong way, has no tank or needs more than a full one, or comes back to its own line, which needn't still be wet. A move is never refused for that reason.
-- **What the screen and the sheet draw on.** The steps that are looked up for a pass are all of its own, and no others. The record of paint behind the map has just the earlier passes' lines, each with the time that it's dry.
-- **Files.** Only saving the order and writing the sheet change a file. The sheet is written only after a check that it isn't the job file. A save leaves the order on the screen as it is, and afterward it counts as saved if the save worked, and not otherwise.
+- **The streets.** In a job that opens, each block is as long as its corners are apart, rounded up to a foot. No two blocks join the same corners, and no two corners are in one place. Two blocks touch only at a corner that both list, or where the job marks a bridge.
+- **Edits.** A move exchanges the selected pass with its neighbor. A reversal runs the same pass backward over the same blocks. Neither changes anything else in the job. An undo puts the order back as it was before the last edit. If any of these is refused, the order stays as it is.
+- **Holds.** The order that the program is working with always keeps every hold. A hold refuses a move only if that would exchange its own two passes, and never refuses a reversal.
+- **Lateness.** A street is late exactly when its paint is dry after its deadline, and by that gap rounded up to a minute.
+- **Suggestions.** `o` either leaves the order as it is, or puts a strictly better one in its place as a single edit, with the same pass selected. The new order has every pass exactly once, and reverses only those marked `either way`. This holds because the search's answer is checked and planned in full on every call. That the search finds a good order is only tested, and so is adding up the total lateness, which "better" goes by first.
+- **Refusals.** A pass is refused as one that can't be painted only if it leaves the blocks, goes the wrong way, has no tank, needs more than a full tank, or comes back to its own line, wet or dry. Moving a pass never causes that. A job or an edit can also be refused for having no route, and it's only tested that there then is none.
+- **Each pass's steps and map.** The screen and the sheet are given all of a pass's steps and no others. The map is given just the earlier passes' lines, each with the time that it's dry.
+- **Files.** Only saving the order and writing the sheet change a file. The sheet is written only after a check that it isn't the job file. A save doesn't change the order on the screen, and marks it as saved only if writing the file succeeded. That the new text holds that order is checked on every save. That the rest of the file, and anyone else's changes, are kept is only tested.
 
-The proofs are about calls that return, so they don't rule out a panic. They stop short of text: that the job is what its file says, and that the sheet and the screen say what the plan does, are only tested. So is which key makes which edit. They take the job's word that a bridge is one.
+The proofs don't rule out a crash, and they leave out reading and showing. So these are only tested:
+
+- That the job is what its file says. This includes which `street` lines are pieces of one street, and which street an `open` line names. REVIEWS.md has a job where that goes wrong.
+- That the sheet and the screen say what the plan does, including the marks `set` and `LATE`.
+- Which key makes which edit.
 
 ## What's only tested or checked
 
