@@ -54,6 +54,44 @@ pub fn six_corners_text(passes: [Str]) -> Text {
 
 pub fn six_corners_job(passes: [Str]) -> Job { job_file.parse(six_corners_text(passes)) }
 
+// The first six lines of a small job.
+pub const truck = """
+  start 22:00
+  drive 15 mph
+  paint 5 mph
+  flush 8 min
+  refill 20 min
+  tank white 30 gal
+  """
+
+//     E <-------- D
+//     A --> B --> C
+pub const divided_road: Text = """
+  {truck}
+  corner A 0 0
+  corner B 1000 0
+  corner C 1500 0
+  corner D 1500 60
+  corner E 0 60
+  yard A
+  street Grand Blvd: A > B > C > D > E > A
+  pass Lane line: white, A B, dry 10 min, 4.2 gal/mi
+  """
+
+//     D - C
+//     |   |
+//     A - B
+pub const square: Text = """
+  {truck}
+  corner A 0 0
+  corner B 600 0
+  corner C 600 400
+  corner D 0 400
+  yard D
+  street Court Sq: A - B - C - D - A
+  pass West edge: white, D A, dry 30 min, 16.5 gal/mi
+  """
+
 // Main St and Mill Rd cross in the middle, where there's no corner. This has 16 lines.
 //
 //         N

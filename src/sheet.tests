@@ -60,3 +60,38 @@ test "a course of numbered corners wraps between them" {
   expect text(night, plan.make(night))
     .contains("west 1-2-3-4-5-6-7-8-9-10-11-12-13-14-\n                  15-16-17-")
 }
+
+fn sheet_of(job: Str) -> Text {
+  night = job_file.parse(job)
+  text(night, plan.make(night))
+}
+
+test "on a divided road, a row points the way that the truck sets off" {
+  expect sheet_of(samples.divided_road).contains("22:02:17  Drive   Grand Blvd east B-C-D-E-A\n")
+  expect sheet_of(samples.divided_road.replace("A B,", "B C D E,"))
+    .contains("22:00:46  PAINT   #1 Lane line, white, east B-C-D-E,")
+}
+
+test "so it does around a square, even if the pass ends where it began" {
+  expect sheet_of(samples.square).contains("22:00:55  Drive   Court Sq east A-B-C-D\n")
+  expect sheet_of(samples.square.replace("D A,", "D A B C D,")).contains(" south D-A-B-C-D,")
+}
+
+test "a slanted block goes by its longer side, and on a tie by north or south" {
+  (place, word) = each(
+    ("100 99", "east"),
+    ("-100 99", "west"),
+    ("99 100", "north"),
+    ("100 100", "north"),
+    ("-100 -100", "south"),
+  )
+  expect sheet_of("""
+    {samples.truck}
+    corner A 0 0
+    corner B {place}
+    yard A
+    street Slant St: A - B
+    pass Edge: white, A B, dry 1 min, 1 gal/mi
+    """)
+    .contains(" {word} A-B,")
+}

@@ -66,6 +66,17 @@ test "r reverses a pass, and says what that did until the next key" {
   expect not screen_after("rj").contains("Reversed")
 }
 
+test "the Way column and the panel of steps give the way that the truck sets off" {
+  expect screen_after("j", samples.divided_road).contains("Grand Blvd east B-C-D-E-A")
+  expect selection_after("", samples.divided_road.replace("A B,", "B C D E,"))
+    .starts_with("1 Lane line white east ")
+
+  around = samples.square.replace("D A,", "D A B C D,")
+  expect selection_after("", around).starts_with("1 West edge white south ")
+  expect selection_after("r", around).starts_with("1 West edge white east ")
+  expect screen_after("r", around).contains(" east D-C-B-A-D,")
+}
+
 test "r is refused on a one-way street" {
   expect screen_after("jjjr")
     .contains("Refused: Canal lane would go the wrong way on Canal St L-K.")
