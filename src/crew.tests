@@ -99,10 +99,10 @@ fn Crew.move_to(edit self, next: Int, speed: Int) {
   @turns[@turns.size - 1].corners.push(next)
 }
 
-// Whether the last corner lies that way from the first, more than it does any other.
+// Whether a driver who sets off that way is heading along the first block, more nearly than by any
+// other word.
 fn Crew.is_heading(self, word: Str, corners: [Int]) -> Bool {
-  (from, to) = (@town.corners[corners[0]], @town.corners[corners[corners.size - 1]])
-  if from == to { return word == "loop" }
+  (from, to) = (@town.corners[corners[0]], @town.corners[corners[1]])
   gains = Map<Text, Int>.of_pairs([
     ("east", to.east - from.east),
     ("west", from.east - to.east),
