@@ -19,6 +19,7 @@
 13. A street is marked late exactly when its cones come up after its deadline.
 14. A `by` deadline changes no route or time. A set time changes no route, none of the truck's times, and no other street's cone time.
 15. No street's cones come up before its set time, and they come up at that minute if its paint is dry by then.
+16. A driver who sets off by a row's compass word is heading along that row's first block.
 
 ## Other rules
 - A wet line closes its whole block, in both directions, and every corner that it runs through. It stops short of its first and last corners, so those stay open.
@@ -32,6 +33,7 @@
 - A block starts to dry when the truck has painted to its end. It may be crossed at the very second that it's dry.
 - The truck waits only at corners, and can turn around at any of them in no time. Cones don't stop it.
 - A block's length is rounded up to a foot and its travel to a second, a pass's paint to a hundredth of a gallon, and cone times to a minute. A duration of an hour or more is shown rounded up to a minute.
+- A slanted block's compass word is the nearest of the four, and north or south on a tie.
 - If any corner's name has a hyphen (`-`, and no other dash), even a corner that's on no street, all of the job's corners are joined by " to " on the sheet, on the screen and in messages. Its rows then wrap only at spaces, unless a name is wider than the screen. Other jobs join corners by hyphens, and may wrap after one.
 - The map shows what's wet as the truck sets out for the selected pass. Corners that share a cell are marked wet if any of them is. A corner whose name doesn't fit is shown as `+`.
 - A time that's 24 hours or more after the start has a mark such as `+2d`, for two dates after the start's. Changes to daylight saving time are ignored.

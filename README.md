@@ -48,6 +48,8 @@ A street and the yard need their corners above them. Every other line may go any
 
 Blocks are straight, so add corners to follow a bend. A pass's line runs through each corner between its first and its last. For a line that breaks at a corner, write two passes.
 
+A row's compass word, and a pass's Way, is the way that the truck sets off along the first block, wherever the rest leads.
+
 A corner's name may have a hyphen, such as `Main-1st`. The sheet and the screen then join all the job's corners by "to", as in `Main-1st to Main-2nd to C`.
 
 Streets meet only at a corner that both list. A job doesn't open if two blocks cross anywhere else, even two of one street, unless it marks a bridge for them:
@@ -111,7 +113,7 @@ The proofs don't rule out a crash, and they leave out reading and showing. So th
 
 ## What's only tested or checked
 
-- A model crew follows the printed sheet in generated towns: a grid of round numbers, where ties are common, and towns with slanted blocks, bridges, odd rates, numbered and hyphenated corners, street names typed in several ways, rows that wrap and nights that pass midnight. That tests the rules above from the job's text to the sheet's, with the headings, each flush's color, the rounding of cone times and the reasons given for waits, detours and cones.
+- A model crew follows the printed sheet in generated towns: a grid of round numbers, where ties are common, and towns with slanted blocks, bridges, odd rates, numbered and hyphenated corners, street names typed in several ways, rows that wrap and nights that pass midnight. That tests the rules above from the job's text to the sheet's, with each row's compass word, each flush's color, the rounding of cone times and the reasons given for waits, detours and cones.
 - The crew also tests that routes are the quickest, that no wait, flush or refill is needless, and that a job is refused for want of a route only if there's none.
 - After generated keys in such towns, the order, the times on each page, and the map's wet marks and names agree with that crew's. No move or undo is refused there, and a reversal only when NOTES.md says so. Where the map puts a corner, and the look of the screen, are tested by examples.
 - In generated towns, a job is refused for a crossing only if the two blocks that it names do cross, and it opens once each message's bridge line has been copied in. A script does that on a grid of 70 by 70 corners.

@@ -6,12 +6,10 @@ import ./plan { Plan, Refusal }
 import ./streets { CornerId, Hop, Network, Spot }
 import ./wet { Conflict }
 
-// The compass direction from the first corner to the last.
+// The way that the truck sets off, along the first block. The rest may double back.
 pub fn heading(network: Network, hops: [Hop]) -> Str {
-  from = network.corners[hops[0].from]
-  to = network.corners[hops[hops.size - 1].to]
+  (from, to) = (network.corners[hops[0].from], network.corners[hops[0].to])
   (east, north) = (to.east - from.east, to.north - from.north)
-  if east == 0 and north == 0 { return "loop" }
   if east.abs() > north.abs() {
     return if east > 0 { "east" } else { "west" }
   }
