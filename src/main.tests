@@ -419,6 +419,47 @@ fn cone_rows(text: Str) -> List<Text> {
   rows.lines().map(row => copy row)
 }
 
+// A street in two pieces, whose second is the later to dry. This has 15 lines.
+fn two_pieces(west: Str, east: Str, last_line: Str) -> Text {
+  """
+    {samples.truck}
+    corner A 0 0
+    corner B 1100 0
+    corner C 2200 0
+    yard A
+    street {west}: A - B
+    street {east}: B - C
+    pass West: white, A B, dry 10 min, 16.5 gal/mi
+    pass East: white, B C, dry 60 min, 16.5 gal/mi
+    {last_line}
+
+    """
+}
+
+test "a name with another kind of space, or with none, is the same street's" {
+  due = "open Main St: by 22:30"
+  job = two_pieces(
+    "Main St",
+    each("Main\u{a0}St", "Main\u{202f}St", "Main \u{200b}St", "MainSt"),
+    due,
+  )
+  expect cone_rows(job) == ["23:05  Main St, once #2 is dry, due 22:30, LATE 35m"]
+  expect printed_sheet(job) == printed_sheet(two_pieces("Main St", "Main St", due))
+}
+
+test "so is one with a curly apostrophe, and the street can have only one deadline" {
+  job = two_pieces("O'Neil St", "O’Neil St", "open o’neil st: at 02:00")
+  expect cone_rows(job) == ["02:00  O'Neil St, at its set time"]
+  expect refusal_of("{job}open O'NeilSt: by 23:00")
+    == "line 16 of the job: O'Neil St already has a deadline"
+}
+
+test "a name with any other difference is another street's" {
+  other = each("Main St.", "Main-St", "Main's St", "Maín St", "Main Street")
+  expect cone_rows(two_pieces("Main St", other, "open Main St: by 22:30"))
+    == ["22:13  Main St, once #1 is dry, due 22:30", "23:05  {other}, once #2 is dry"]
+}
+
 test "a set time is its street's cone time, and nothing else on the sheet changes" {
   others = printed_sheet(short_job).replace("23:20  Canal St, once #4 is dry\n", "")
   expect printed_sheet(samples.canal_st_set) == "{others}00:30  Canal St, at its set time\n"
@@ -498,6 +539,7 @@ test "a wrong hold, or one that the order breaks, is refused with its line numbe
     ("hold Canal lane: after Elm lane", "44 of the job: there's no pass Elm lane"),
     ("hold canal lane: after Main center", "44 of the job: there's no pass canal lane"),
     ("hold Canal lane: after Main  center", "44 of the job: there's no pass Main  center"),
+    ("hold Canal lane: after Maincenter", "44 of the job: there's no pass Maincenter"),
     ("{sound}\n{sound}", "45 of the job: an earlier line already gives that hold"),
     ("hold Canal lane: before Main center", miswritten),
     ("hold Canal lane after Main center", miswritten),
