@@ -134,19 +134,42 @@ pub fn Town.bridge_lines(self) -> List<Text> {
   lines
 }
 
-// A street's later lines may type its name with other capitals or spacing.
-fn Town.street_as_typed(self, at: Size) -> Text {
-  street = @blocks[at].street
-  if not @blocks[..at].any(earlier => earlier.street == street) { return street }
-  match at % 4 {
-    0 => street
-    1 => street.lower_ascii()
-    2 => street.replace(" ", "  ")
-    else => street.upper_ascii().replace(" ", "\t ")
+// The tab, each space in Unicode, and those that have no width.
+const spaces = "\t \u{a0}\u{1680}\u{2000}\u{2001}\u{2002}\u{2003}\u{2004}\u{2005}\u{2006}\u{2007}"
+  + "\u{2008}\u{2009}\u{200a}\u{202f}\u{205f}\u{3000}\u{180e}\u{200b}\u{200c}\u{200d}\u{2060}\u{feff}"
+
+const apostrophes = "'‘’ʼ"
+
+fn one_of(edit rng: Rng, choices: Str) -> Char {
+  chars = choices.char_list()
+  chars[rng.below(chars.size)]
+}
+
+// The name with any capitals and apostrophes, and with spaces of any kind anywhere or nowhere.
+fn retyped(edit rng: Rng, name: Str) -> Text {
+  var typed = ""
+  for char in name.chars {
+    if char == '\'' {
+      typed.push_char(one_of(edit rng, apostrophes))
+    } else if char != ' ' or rng.below(2) == 0 {
+      typed.add(if rng.below(2) == 0 { "{char}".upper_ascii() } else { "{char}".lower_ascii() })
+    }
+
+    while rng.below(6) == 0 { typed.push_char(one_of(edit rng, spaces)) }
   }
+
+  if rng.below(6) == 0 { "{one_of(edit rng, spaces)}{typed}" } else { typed }
+}
+
+// A street is named as on its first line, and its later lines may type that in other ways.
+fn Town.street_as_typed(self, edit rng: Rng, at: Size) -> Text {
+  street = @blocks[at].street
+  is_named = @blocks[..at].any(earlier => earlier.street == street)
+  if is_named and rng.below(4) > 0 { retyped(edit rng, street) } else { street }
 }
 
 pub fn Town.job_text(self) -> Text {
+  var rng = random.new(u64(@start + @driving + @yard))
   var text = """
     start {@start / 3600}:{(@start / 60 % 60).zero_pad(2)}
     drive {decimal(@driving)} mph
@@ -160,7 +183,7 @@ pub fn Town.job_text(self) -> Text {
   for street, due in @deadlines {
     time = "{due / 3600 % 24}:{(due / 60 % 60).zero_pad(2)}"
     word = if @set_streets.has(street) { "at" } else { "by" }
-    text.add("open {street.upper_ascii().replace(" ", "  ")}: {word} {time}\n")
+    text.add("open {retyped(edit rng, street)}: {word} {time}\n")
   }
 
   for (held, leader) in @holds { text.add("hold {held}: after {leader}\n") }
@@ -172,7 +195,8 @@ pub fn Town.job_text(self) -> Text {
   text.add("yard {@name(@yard)}\n")
   for at, block in @blocks {
     link = ["-", ">", "<"][Int(block.link)]
-    text.add("street {@street_as_typed(at)}: {@name(block.from)} {link} {@name(block.to)}\n")
+    street = @street_as_typed(edit rng, at)
+    text.add("street {street}: {@name(block.from)} {link} {@name(block.to)}\n")
   }
 
   for pass in @passes {
@@ -302,7 +326,7 @@ const hyphenated_names = [
   "Old-Round-House",
 ]
 
-const street_names = ["Elm St", "Old Turnpike Road North", "1st Ave", "Canal"]
+const street_names = ["Elm St", "Old Turner's Road North", "1st Ave", "Canal"]
 const colors = ["white", "yellow", "blue"]
 
 // No three are in a line, so a block can join any two of them.
