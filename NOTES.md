@@ -20,11 +20,12 @@
 14. A `by` deadline changes no route or time. A set time changes no route, none of the truck's times, and no other street's cone time.
 15. No street's cones come up before its set time, and they come up at that minute if its paint is dry by then.
 16. A driver who sets off by a row's compass word is heading along that row's first block.
+17. Street names that differ only in capitals, in spaces of any kind or none, or in whether an apostrophe is straight or curly are one street, with one cone time.
 
 ## Other rules
 - A wet line closes its whole block, in both directions, and every corner that it runs through. It stops short of its first and last corners, so those stay open.
 - The truck goes around wet paint or waits for it, whichever gets it there sooner. On a tie it waits.
-- Street lines whose names differ only in capitals or spacing are pieces of one street, which has one cone time and is named as on the first.
+- In a street's name, the zero-width spaces are U+200B, U+200C, U+200D, U+2060, U+FEFF and U+180E, and the curly apostrophes are ‘, ’ and ʼ. An accented letter is the same whether it's typed as one character or two.
 - A line across a street keeps that street coned, even after the street's own lines are dry.
 - Each color has a tank, and they share one gun.
 - The truck starts with full tanks and a clean gun. There's no flush before the first pass or after the last, and a flush uses no paint.

@@ -46,6 +46,8 @@ The example starts in a poor order, with five flushes and 40 minutes of waiting.
 
 A street and the yard need their corners above them. Every other line may go anywhere, so a pass can be under its street, or even above the corners, streets and tank that it uses. The running order is the order of the pass lines. Saving moves only those, each with the comment on its line, and leaves every other line as it was.
 
+A street that's in several pieces has a line for each. It has one cone time, and is named as on its first line. In `street` and `open` lines, a name is matched whatever its capitals, its spaces (narrow, no-break and zero-width too, or none at all), and whether an apostrophe is straight or curly. **Any other difference makes two streets,** so `Main St` and `Main St.` each get their own cone time.
+
 Blocks are straight, so add corners to follow a bend. A pass's line runs through each corner between its first and its last. For a line that breaks at a corner, write two passes.
 
 A row's compass word, and a pass's Way, is the way that the truck sets off along the first block, wherever the rest leads.
@@ -107,13 +109,13 @@ These are proved too.
 
 The proofs don't rule out a crash, and they leave out reading and showing. So these are only tested:
 
-- That the job is what its file says. This includes which `street` lines are pieces of one street, and which street an `open` line names. REVIEWS.md has a job where that goes wrong.
+- That the job is what its file says. This includes which `street` lines are pieces of one street, and which street an `open` line names.
 - That the sheet and the screen say what the plan does, including the marks `set` and `LATE`.
 - Which key makes which edit.
 
 ## What's only tested or checked
 
-- A model crew follows the printed sheet in generated towns: a grid of round numbers, where ties are common, and towns with slanted blocks, bridges, odd rates, numbered and hyphenated corners, street names typed in several ways, rows that wrap and nights that pass midnight. That tests the rules above from the job's text to the sheet's, with each row's compass word, each flush's color, the rounding of cone times and the reasons given for waits, detours and cones.
+- A model crew follows the printed sheet in generated towns: a grid of round numbers, where ties are common, and towns with slanted blocks, bridges, odd rates, numbered and hyphenated corners, street names retyped with any capitals, spaces and apostrophes, rows that wrap and nights that pass midnight. That tests the rules above from the job's text to the sheet's, with each row's compass word, each flush's color, the rounding of cone times and the reasons given for waits, detours and cones.
 - The crew also tests that routes are the quickest, that no wait, flush or refill is needless, and that a job is refused for want of a route only if there's none.
 - After generated keys in such towns, the order, the times on each page, and the map's wet marks and names agree with that crew's. No move or undo is refused there, and a reversal only when NOTES.md says so. Where the map puts a corner, and the look of the screen, are tested by examples.
 - In generated towns, a job is refused for a crossing only if the two blocks that it names do cross, and it opens once each message's bridge line has been copied in. A script does that on a grid of 70 by 70 corners.

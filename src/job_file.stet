@@ -126,8 +126,21 @@ fn Draft.add_corner(edit self, text: Str) {
   if name.has('-') { @network.has_hyphens = true }
 }
 
-// Names that differ only in capitals or spacing are one street's, and share its cone time.
-fn street_key(name: Str) -> Text { unicode.name_key(name.words().list().join(" ")) }
+// Names that differ only in capitals, spaces or the curl of an apostrophe are one street's, and
+// share its cone time.
+fn street_key(name: Str) -> Text {
+  var plain = ""
+  for char in name.chars {
+    match char {
+      '‘' | '’' | 'ʼ' => plain.push('\'')
+      // These have no width, and `is_space` leaves them out.
+      '\u{180e}' | '\u{200b}'..='\u{200d}' | '\u{2060}' | '\u{feff}' => {}
+      else => if not char.is_space() { plain.push_char(char) }
+    }
+  }
+
+  unicode.name_key(plain)
+}
 
 // A street that's in several pieces has a line for each.
 fn Draft.add_street(edit self, text: Str) {
