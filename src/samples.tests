@@ -92,6 +92,10 @@ pub const square: Text = """
   pass West edge: white, D A, dry 30 min, 16.5 gal/mi
   """
 
+// What has to follow any advice to split a pass.
+pub const where_to_split: Text = "Neither half paints the corner at the split, "
+  + "so use one that no other street meets. Add one in mid-block if need be."
+
 // Main St and Mill Rd cross in the middle, where there's no corner. This has 16 lines.
 //
 //         N

@@ -83,6 +83,17 @@ test "r is refused on a one-way street" {
   expect screen_after("jjjru").contains("There's nothing to undo.")
 }
 
+test "a reversal that's refused with advice to split the pass says where" {
+  job = samples.six_corners_text(["hook: white, B A D E B C, dry 1 min, 1 gal/mi"])
+  expect screen_after("r", job)
+    .words()
+    .list()
+    .join(" ")
+    .ends_with(
+      "Refused: hook would run into its own line, so split it in two. {samples.where_to_split}"
+    )
+}
+
 test "u takes back one edit at a time" {
   expect after("JrJu").0.order == after("Jr").0.order
   expect after("JrJuuu").0.order == old_town().order
