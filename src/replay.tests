@@ -3,8 +3,10 @@ import random
 import ./crew
 import ./job_file
 import ./plan
+import ./samples
 import ./sheet
 import ./towns { Grid, GridCorner, Sketch, Town }
+import ./words
 
 fn check(town: Town) {
   night = job_file.parse(town.job_text())
@@ -59,6 +61,31 @@ test "a set time moves just its own street's cones, and never onto wet paint" (s
 
   check(timed)
   expect plan.make(job_file.parse(timed.job_text())) == plan.make(night)
+}
+
+test "a pass that has to be split, for any reason, is refused with where to split it" (
+  seed: u64,
+  turns: [u8; 6],
+) {
+  var town = towns.random_town(seed), corners: List<Int> = [town.yard]
+  for turn in turns[..=Int(seed % 6)] {
+    exits = town.exits(corners[corners.size - 1])
+    if not exits.is_empty() { corners.push(exits[turn % exits.size]) }
+  }
+
+  pass = towns.Pass { name: "Edge", corners, color: "white", rate: 1650, drying: 0 }
+  goes_back = corners.size >= 3 and corners[2] == corners[0]
+  fits = town.paint_for(pass) <= town.tanks["white"]
+  if corners.size < 2 or (fits and town.can_paint(corners) and not goes_back) { return }
+
+  town.passes = [pass]
+  night = job_file.parse(town.job_text())
+  _ = plan.make(night) catch refusal {
+    expect words.refusal(night.network, refusal).ends_with(". {samples.where_to_split}")
+    return
+  }
+
+  panic("the pass isn't refused")
 }
 
 // Otherwise the tests above could pass without trying them.
