@@ -43,7 +43,7 @@
 - A bridge line is refused with its line number if it's miswritten, names a corner or a block that isn't in the file, names blocks that don't cross, or marks the same two blocks as an earlier one. A street that skips a corner is reported before any of those but a miswritten line.
 - A pass that comes back to its own line is refused, wet or dry, and has to be split in two.
 - A pass whose corner, block or tank is nowhere in the file is refused with its line number. Any line that's miswritten is reported first, since it may be the one that the pass needs.
-- Reversing a pass is refused if it would then go against a one-way block, or end in a corner that it has run through, wet or dry. Moving one is refused only if it would break a hold.
+- Reversing a pass is refused if it would then go against a one-way block, or end in a corner that it has run through, wet or dry. The second gives the same advice on splitting as a job that's refused. Moving one is refused only if it would break a hold.
 - A deadline or set time at the very minute of the start is 24 hours later, and is shown with `+1d`. Lateness of an hour or more is shown as other durations are, as in `1h05m`.
 - An `open` or `hold` line is refused with its line number if it's miswritten, names a street or pass that isn't in the file, holds a pass after itself, repeats a hold or gives a street a second deadline, whether each is `by` or `at`. If the order breaks several holds, the message names the first.
 - The cones page and panel name the last pass to dry on a street, even if the street then waits for its set time.

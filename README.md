@@ -50,6 +50,13 @@ A street that's in several pieces has a line for each. It has one cone time, and
 
 Blocks are straight, so add corners to follow a bend. A pass's line runs through each corner between its first and its last. For a line that breaks at a corner, write two passes.
 
+A pass that outlasts its tank, or runs into its own line, has to be split. **Neither half paints the corner at the split,** since the file can't say that the line goes on there. At a junction, the cross street would get no cones from that line, and the truck could cross while it's wet. So split at a corner that no other street meets, and add one in mid-block if need be. This splits `A B C` at a new corner X, and any other pass along that block has to list X too:
+
+    corner X 1650 0
+    street Mill Rd: A - B - X - C
+    pass Mill center 1: yellow, A B X, dry 25 min, 33 gal/mi
+    pass Mill center 2: yellow, X C, dry 25 min, 33 gal/mi
+
 A row's compass word, and a pass's Way, is the way that the truck sets off along the first block, wherever the rest leads.
 
 A corner's name may have a hyphen, such as `Main-1st`. The sheet and the screen then join all the job's corners by "to", as in `Main-1st to Main-2nd to C`.

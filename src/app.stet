@@ -76,7 +76,9 @@ spec fn App.has_tried(self, before: App, change: Edit, row: Int) -> Bool {
 fn App.try_edit(edit self, change: Edit, done: Str) -> Bool {
   old_end = @order.plan.end
   @order.apply(change) catch refusal {
-    @notice = :warning("Refused: {words.refusal(@order.job.network, refusal)}.")
+    // A reason that ends with advice has its own period.
+    reason = words.refusal(@order.job.network, refusal)
+    @notice = :warning("Refused: {reason.trim_suffix(".")}.")
     return false
   }
 

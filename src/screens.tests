@@ -173,22 +173,23 @@ fn check_cones(lines: [Text], worked: Crew) {
   }
 }
 
-// Every row is in sight, unless a notice has wrapped and taken the room of one.
+// Every row is in sight, unless a notice has wrapped. Then each two of its lines may hide a row.
 fn check_list(lines: [Text], worked: Crew, selected: Int, is_wide: Bool) {
   rows = lines[2..lines.find_where(line => line.starts_with("╭")) else panic("there's no panel")]
-  has_wrapped_notice = not lines[lines.size - 2].starts_with("╰")
+  footer_size =
+    lines.reversed().find_where(line => line.starts_with("╰")) else panic("no panel ends")
   hidden = worked.turns.size - rows.size
-  expect hidden == 0 or (hidden == 1 and has_wrapped_notice)
+  expect 0 <= hidden <= footer_size / 2
 
-  first = if hidden == 1 and rows[0].words().first() == "2" { 1 } else { 0 }
-  expect first <= selected < first + rows.size
+  first = (rows[0].words().first()?.to_int() else worked.turns.size) - 1
+  expect first <= hidden and first <= selected < first + rows.size
   for at, row in rows { check_list_row(row, worked, first + at, is_wide) }
 }
 
 fn check_order_page(lines: [Text], worked: Crew, selected: Int, is_wide: Bool) {
   check_header(lines[0], worked, is_wide)
   check_list(lines, worked, selected, is_wide)
-  check_names_are_whole(lines.last_items(2), worked.town)  // A notice may take two lines.
+  check_names_are_whole(lines.last_items(4), worked.town)  // A notice may take four lines.
 
   turn = worked.turns[selected]
   title: Text = if selected < worked.done { "Getting to #{selected + 1} " } else { "Getting back" }
@@ -292,6 +293,10 @@ test "the same, where there are more waits than lines, and the last that's shown
 
 test "the same, where a refusal takes two lines and the list has to scroll" {
   check_screens(towns.random_town(15), each(0..9), [:reverse_pass], (60, 24))
+}
+
+test "the same, where advice to split a pass takes four" {
+  check_screens(towns.random_town(947), 6, [:reverse_pass], (60, 24))
 }
 
 test "the same, in towns whose corners have hyphens" {

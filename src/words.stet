@@ -68,14 +68,18 @@ pub fn totals(planned: Plan) -> Text {
   "{clock.span(plan.time_waiting(planned.steps))} waiting, {flushes}, {refills}"
 }
 
+// A line stops short of its pass's last corner, so a split at a junction would leave that open.
+const where_to_split = "Neither half paints the corner at the split, "
+  + "so use one that no other street meets. Add one in mid-block if need be."
+
 fn fault(network: Network, pass: Pass, reason: job.Fault) -> Text {
   match reason {
     :has_gap => "skips a block"
     :wrong_way(hop) => "would go the wrong way on {block(network, hop.from, hop.to)}"
-    :crosses_itself => "would run into its own line, so split it in two"
+    :crosses_itself => "would run into its own line, so split it in two. {where_to_split}"
     :no_tank => "needs a {pass.color} tank"
     :outlasts_tank(capacity) =>
-      "needs {pass.paint()} gal and the tank holds {capacity}, so split it up"
+      "needs {pass.paint()} gal and the tank holds {capacity}, so split it up. {where_to_split}"
   }
 }
 
