@@ -493,7 +493,7 @@ test "a name with another kind of space, or with none, is the same street's" {
 
 test "so is one with a curly apostrophe, and the street can have only one deadline" {
   job = two_pieces("O'Neil St", "O’Neil St", "open o’neil st: at 02:00")
-  expect cone_rows(job) == ["02:00  O'Neil St, at its set time"]
+  expect cone_rows(job) == ["02:00  O'Neil St, at its set time, dry 23:05"]
   expect refusal_of("{job}open O'NeilSt: by 23:00")
     == "line 16 of the job: O'Neil St already has a deadline"
 }
@@ -504,15 +504,22 @@ test "a name with any other difference is another street's" {
     == ["22:13  Main St, once #1 is dry, due 22:30", "23:05  {other}, once #2 is dry"]
 }
 
-test "a set time is its street's cone time, and nothing else on the sheet changes" {
-  others = printed_sheet(short_job).replace("23:20  Canal St, once #4 is dry\n", "")
-  expect printed_sheet(samples.canal_st_set) == "{others}00:30  Canal St, at its set time\n"
+test "a set time is its street's cone time, and the sheet says what a crew that's behind does" {
+  others = printed_sheet(short_job).replace("23:20  Canal St, once #4 is dry\n", "").lines()
+  expect printed_sheet(samples.canal_st_set) == """
+    {others[..5].join("\n")}
+    A set time doesn't move. Make its dry time later instead, and lift those
+    cones at whichever of the two is later.
+    {others[5..].join("\n")}
+    00:30  Canal St, at its set time, dry 23:20
+
+    """
 }
 
 test "a set time takes its place in the list, beside a late street" {
   expect cone_rows(samples.one_set_one_late) == [
     "23:20  Canal St, once #4 is dry",
-    "23:45  2nd Ave, at its set time",
+    "23:45  2nd Ave, at its set time, dry 23:15",
     "00:09  Main St, once #5 across G is dry, due 23:20, LATE 49m",
     "00:11  3rd Ave, once #5 is dry",
   ]
@@ -520,7 +527,7 @@ test "a set time takes its place in the list, beside a late street" {
 
 test "a set time may be the minute that the paint is dry, and gives an unpainted street no row" {
   var rows = cone_rows(short_job)
-  rows[1] = "23:20  Canal St, at its set time"
+  rows[1] = "23:20  Canal St, at its set time, dry 23:20"
   expect cone_rows(samples.elm_st_set) == rows
 }
 
@@ -530,9 +537,14 @@ test "a street that's wet at its set time keeps its cones until it's dry, and is
     == printed_sheet(short_job).replace("G is dry\n", "G is dry, due {time}, LATE {late}\n")
 }
 
+test "a sheet whose set times are all missed or without cones says nothing of them" {
+  expect printed_sheet("{short_job}open Main St: at 23:20\nopen Elm St: at 03:00")
+    == printed_sheet(samples.main_st_due)
+}
+
 test "paint that dries at the very second of the set time is in time, and a second later isn't" {
   (drying, row) = each(
-    ("30", "00:40  Top, at its set time"),
+    ("30", "00:40  Top, at its set time, dry 00:40"),
     ("30.01", "00:41  Top, once #1 is dry, due 00:40, LATE 1m"),
   )
   job = six_corners_text(["one: white, A B, dry {drying} min, 1 gal/mi"])
@@ -541,7 +553,8 @@ test "paint that dries at the very second of the set time is in time, and a seco
 
 test "a set time is the first time after the start that the clock shows it" {
   (time, shown) = each(("21:59", "21:59"), ("22:00", "22:00+1d"))
-  expect cone_rows("{short_job}open Canal St: at {time}")[3] == "{shown}  Canal St, at its set time"
+  expect cone_rows("{short_job}open Canal St: at {time}")[3]
+    == "{shown}  Canal St, at its set time, dry 23:20"
 }
 
 test "a save leaves a set time's line where it is, and the time holds for the new order" {
