@@ -244,12 +244,12 @@ fn Crew.touches(self, paint: Paint, street: Str) -> Bool {
 }
 
 // Each street that paint touches, and the first whole minute when all of that is dry and any set
-// time has come.
-pub fn Crew.reopenings(self) -> Map<Text, Int> {
+// time has come. The crew may have painted it all some seconds behind time.
+pub fn Crew.reopenings(self, behind: Int = 0) -> Map<Text, Int> {
   var times = Map<Text, Int>()
   for block in @town.blocks {
     on_it = @painted.filter(paint => @touches(paint, block.street))
-    if on_it.map(paint => paint.dry_at).max() is some(last) {
+    if on_it.map(paint => paint.dry_at + behind).max() is some(last) {
       is_early = @town.set_streets.has(block.street) and last < @town.deadlines[block.street]
       times[block.street] = if is_early { @town.deadlines[block.street] } else { last.round_up(60) }
     }
@@ -293,27 +293,54 @@ pub fn Crew.check_marks(self, street: Str, marks: Str) {
   expect is_span_of(late else "0s", @lateness(street))
 }
 
-// Reads lines such as "00:41  Middle, once #1 across B is dry, due 00:45", and
-// "00:50  Top, at its set time".
-fn Crew.check_cones(self, cone_lines: Str) {
-  var listed = Map<Text, Int>()
-  for line in cone_lines.lines() {
-    (time, some(rest)) = line.cut_text("  ") else panic("{line} has no street")
-    if rest.strip_suffix(", at its set time") is some(street) {
-      expect not listed.has(street) and @opens_at_set_time(street)
-      listed[street] = @town.read_time(time)
-      continue
-    }
+// `dry` is given only with a set time.
+type ConeRow { street: Text, time: Int, dry: Int? = none }
 
-    (street, some(reason)) = rest.cut_text(", once ") else panic("{line} gives no reason")
-    (last, some(marks)) = reason.cut_text(" is dry") else panic("{line} names no line")
-    expect not listed.has(street) and @is_last_to_dry(street, last)
-    expect not @opens_at_set_time(street)
-    @check_marks(street, marks.trim_prefix(", "))
-    listed[street] = @town.read_time(time)
+// Reads "00:41  Middle, once #1 across B is dry, due 00:45", or
+// "00:50  Top, at its set time, dry 00:20".
+fn Crew.read_cone_row(self, line: Str) -> ConeRow {
+  (shown, some(rest)) = line.cut_text("  ") else panic("{line} has no street")
+  time = @town.read_time(shown)
+  if rest.cut_text(", at its set time") is (street, some(ending)) {
+    expect @opens_at_set_time(street)
+    return ConeRow {
+      street,
+      time,
+      dry: ending.strip_prefix(", dry ").map(dry => @town.read_time(dry)),
+    }
   }
 
-  expect listed == @reopenings() and listed.values().is_sorted()
+  (street, some(reason)) = rest.cut_text(", once ") else panic("{line} gives no reason")
+  (last, some(marks)) = reason.cut_text(" is dry") else panic("{line} names no line")
+  expect @is_last_to_dry(street, last) and not @opens_at_set_time(street)
+  @check_marks(street, marks.trim_prefix(", "))
+  ConeRow { street, time }
+}
+
+const set_time_rule = """
+  later by as much.
+  A set time doesn't move. Make its dry time later instead, and lift those
+  cones at whichever of the two is later.
+  """
+
+// However far behind it is, a crew that does as the sheet says opens no street early or late.
+fn Crew.check_cones(self, heading: Str, cone_lines: Str) {
+  rows = cone_lines.lines().map(line => @read_cone_row(line))
+  expect rows.size == @reopenings().size and rows.map(row => row.time).is_sorted()
+  for minutes in [0, 20, 100_000] {
+    behind = 60 * minutes
+    lifted = Map.of(rows, row => {
+      (
+        row.street,
+        if row.dry is some(dry) { max(row.time, dry + behind) } else { row.time + behind },
+      )
+    })
+
+    expect lifted == @reopenings(behind)
+  }
+
+  has_set_time = rows.any(row => row.dry is not none)
+  expect heading.ends_with(if has_set_time { set_time_rule } else { "later by as much." })
 }
 
 // Reads a line that ends "14m30s waiting, 1 flush, 2 refills".
@@ -334,6 +361,6 @@ pub fn follow(town: Town, sheet: Str) -> Crew {
   var crew = Crew(town)
   crew.follow_rows(read_rows(town, timed_lines))
   crew.check_totals(timed_lines.lines()[1])
-  crew.check_cones(cone_lines)
+  crew.check_cones(sheet.cut_text("\n\n").0, cone_lines)
   crew
 }
