@@ -1,7 +1,7 @@
 # Notes
 
 ## Open questions
-- What should the crew do if a street's paint isn't dry by its set time? The ticket says that the set time is the cone time, but that would open the street on wet paint, against rule 6. So rule 6 wins: the cones stay until the paint is dry, and the street is shown as one that misses a `by` time is, with `due` and `LATE` and without `set`.
+None.
 
 ## Rules that must always hold
 1. The truck never drives or paints over a line before it has dried.
@@ -46,6 +46,7 @@
 - Reversing a pass is refused if it would then go against a one-way block, or end in a corner that it has run through, wet or dry. The second gives the same advice on splitting as a job that's refused. Moving one is refused only if it would break a hold.
 - A deadline or set time at the very minute of the start is 24 hours later, and is shown with `+1d`. Lateness of an hour or more is shown as other durations are, as in `1h05m`.
 - An `open` or `hold` line is refused with its line number if it's miswritten, names a street or pass that isn't in the file, holds a pass after itself, repeats a hold or gives a street a second deadline, whether each is `by` or `at`. If the order breaks several holds, the message names the first.
+- A street whose paint is wet at its set time is shown as one that misses a `by` time is, with `due` and `LATE` and without `set`.
 - The cones page and panel name the last pass to dry on a street, even if the street then waits for its set time.
 - While a street is late, the top line leaves out the waits, flushes and refills unless all of it fits.
 - `o` leaves the page as it is, so `u` undoes a suggestion on any page. It undoes other edits only on the order's page.

@@ -75,7 +75,9 @@ A permit's deadline or set time, and a pass that has to follow another, each tak
 
 A street is late by the minutes that its cone time is past its deadline, and one without cones is never late. The sheet and the screen mark it, and the top line has the total. A `by` deadline changes no route or time, and a late job still opens, saves and prints.
 
-A set time keeps the street's cones out until that minute. Its row on the sheet is `00:30  Hill St, at its set time`, the screen marks it `set`, and it counts toward All open. It changes no route, none of the truck's times and no other street's cone time, and a street that no paint touches still has no cones. A set time is the street's deadline too, and a street can have only one. **If the paint isn't dry by the set time, the cones stay until it is,** and the street is marked late as it would be with `by`.
+A set time keeps the street's cones out until that minute. Its row on the sheet is `00:30  Hill St, at its set time, dry 23:20`, the screen marks it `set`, and it counts toward All open. It changes no route, none of the truck's times and no other street's cone time, and a street that no paint touches still has no cones. A set time is the street's deadline too, and a street can have only one. **If the paint isn't dry by the set time, the cones stay until it is,** and the street is marked late as it would be with `by`.
+
+The row's dry time is the cone time that the street would have without a set time. A sheet with such a row tells a crew that falls behind to make the dry time later, and not the set time, and to lift those cones at whichever is later.
 
 A hold keeps the first pass somewhere after the second, and their names have to match exactly. A move that would break a hold is refused, and a job whose order breaks one doesn't open.
 
@@ -127,7 +129,7 @@ The proofs don't rule out a crash, and they leave out reading and showing. So th
 - After generated keys in such towns, the order, the times on each page, and the map's wet marks and names agree with that crew's. No move or undo is refused there, and a reversal only when NOTES.md says so. Where the map puts a corner, and the look of the screen, are tested by examples.
 - In generated towns, a job is refused for a crossing only if the two blocks that it names do cross, and it opens once each message's bridge line has been copied in. A script does that on a grid of 70 by 70 corners.
 - With deadlines and holds in those towns, the crew agrees with the sheet and the screen on what's late and by how much, and a move is refused just when it would break a hold.
-- With set times in those towns, some of them within a minute of the paint's drying, the crew agrees with the sheet on every cone time and on which streets open at their set time, and the truck's plan is the same as without them. The screen is checked against the crew with set times too.
+- With set times in those towns, some of them within a minute of the paint's drying, the crew agrees with the sheet on every cone time and on which streets open at their set time, and the truck's plan is the same as without them. A crew that's behind time and does as the sheet says opens no street early or late. The screen is checked against the crew with set times too.
 - The search's quick scores are the planner's, in generated towns with and without set times. Trying every order there finds none better than a suggestion for up to six passes. Trying every move and reversal finds none better for up to eight, or in one town of 30 passes on 100 corners.
 - A script presses `o` on a grid of 70 by 70 corners with 420 passes. The screen says that it's searching, the answer comes within ten seconds, and a fresh run gives the same one.
 - Mistakes in a job file are tested by examples, and a street that skips a corner in several directions.

@@ -112,6 +112,15 @@ pub fn text(night: Job, planned: Plan, width: Size = page_width) -> Text {
 
     """
 
+  reopenings = cones.schedule(night, planned.steps)
+  if reopenings.any(reopening => reopening.is_at_set_time(night)) {
+    page.add("""
+      A set time doesn't move. Make its dry time later instead, and lift those
+      cones at whichever of the two is later.
+
+      """)
+  }
+
   for turn in 0..=night.passes.size {
     page.add("\n")
     for row in rows(night, planned.turn(turn)) {
@@ -120,11 +129,12 @@ pub fn text(night: Job, planned: Plan, width: Size = page_width) -> Text {
   }
 
   page.add("{clock.to_the_second(planned.end, night.start)}  Done    at {yard}\n\nCONES UP\n")
-  for reopening in cones.schedule(night, planned.steps) {
+  for reopening in reopenings {
     time = clock.to_the_minute(reopening.cone_time, night.start)
     street = night.network.streets[reopening.street]
     if reopening.is_at_set_time(night) {
-      page.add("{time}  {street}, at its set time\n")
+      dry = clock.to_the_minute(reopening.line.dry_at, night.start)
+      page.add("{time}  {street}, at its set time, dry {dry}\n")
       continue
     }
 
