@@ -616,6 +616,10 @@ test "o saves nothing" {
   expect Stdout.out.contains("This order wasn't saved:")
 }
 
+test "an undo that's typed ahead isn't lost, so s saves the foreman's own order" {
+  expect saved_after(old_town, each("\t", "\t\t") + each("ous", "ouous")) == old_town
+}
+
 test "a suggestion reverses a marked pass, whose line keeps its mark and its comment" {
   lines = short_job.lines()
   marked = "{lines[42]}, either way  # no arrows"

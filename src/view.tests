@@ -342,6 +342,11 @@ test "o works on any page, and so does its undo, but no other" {
   expect after("J{tabs}ouu").0.order == after("J").0.order
 }
 
+test "a u that's typed straight after o undoes it, on any page" {
+  top = screen_after(each("", "\t", "\t\t") + each("ou", "ouou")).lines()[0]
+  expect top.starts_with("Old Town") and top.contains("Back 01:07")
+}
+
 test "o does nothing while q is asking" { expect after("Jqo").0.order == after("J").0.order }
 
 test "after o, the top line has what's still late, and the notice names it" {
