@@ -21,6 +21,7 @@ None.
 15. No street's cones come up before its set time, and they come up at that minute if its paint is dry by then.
 16. A driver who sets off by a row's compass word is heading along that row's first block.
 17. Street names that differ only in capitals, in spaces of any kind or none, or in whether an apostrophe is straight or curly are one street, with one cone time.
+18. The order that's shown and saved depends on the keys that are pressed, never on how fast.
 
 ## Other rules
 - A wet line closes its whole block, in both directions, and every corner that it runs through. It stops short of its first and last corners, so those stay open.
@@ -51,6 +52,9 @@ None.
 - While a street is late, the top line leaves out the waits, flushes and refills unless all of it fits.
 - `o` leaves the page as it is, so `u` undoes a suggestion on any page. It undoes other edits only on the order's page.
 - Keys that are pressed during a search take effect when it ends, even Ctrl-C.
+- Alt with a key counts as Esc and then that key, since a terminal sends both alike.
+- Rule 18 is about the program's own keys. A `[` or a capital `O` straight after Esc begins a terminal's code for a key, and may take the next key with it.
+- A click or the wheel that comes before a search has begun goes to the order that's still on the screen.
 - A search is limited by a count of its work and not by the clock, so that a job gets the same suggestion on any machine. If a job is so large that the limit comes before the search has tried all that README.md promises, the notice says so.
 - A job that would take several seconds just to plan isn't searched, and gets that notice too.
 - The notice after a search names the street that's late by the most.

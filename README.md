@@ -119,14 +119,16 @@ These are proved too.
 The proofs don't rule out a crash, and they leave out reading and showing. So these are only tested:
 
 - That the job is what its file says. This includes which `street` lines are pieces of one street, and which street an `open` line names.
-- That the sheet and the screen say what the plan does, including the marks `set` and `LATE`.
-- Which key makes which edit.
+- That the sheet and the screen say what the plan does, including the compass words, a set time's dry time, and the marks `set` and `LATE`.
+- Which key makes which edit, however fast it's typed.
 
 ## What's only tested or checked
 
 - A model crew follows the printed sheet in generated towns: a grid of round numbers, where ties are common, and towns with slanted blocks, bridges, odd rates, numbered and hyphenated corners, street names retyped with any capitals, spaces and apostrophes, rows that wrap and nights that pass midnight. That tests the rules above from the job's text to the sheet's, with each row's compass word, each flush's color, the rounding of cone times and the reasons given for waits, detours and cones.
 - The crew also tests that routes are the quickest, that no wait, flush or refill is needless, and that a job is refused for want of a route only if there's none.
 - After generated keys in such towns, the order, the times on each page, and the map's wet marks and names agree with that crew's. No move or undo is refused there, and a reversal only when NOTES.md says so. Where the map puts a corner, and the look of the screen, are tested by examples.
+- Generated keys leave the same order on the screen and in the file, whether they're typed slowly or all at once. So does each key straight after `o`, `q` or Esc.
+- In generated towns, a pass that has to be split is refused with the advice on where. What a split does to a cross street is tested by an example.
 - In generated towns, a job is refused for a crossing only if the two blocks that it names do cross, and it opens once each message's bridge line has been copied in. A script does that on a grid of 70 by 70 corners.
 - With deadlines and holds in those towns, the crew agrees with the sheet and the screen on what's late and by how much, and a move is refused just when it would break a hold.
 - With set times in those towns, some of them within a minute of the paint's drying, the crew agrees with the sheet on every cone time and on which streets open at their set time, and the truck's plan is the same as without them. A crew that's behind time and does as the sheet says opens no street early or late. The screen is checked against the crew with set times too.

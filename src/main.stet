@@ -47,7 +47,9 @@ fn load(text: Str) -> Order {
 // Takes over the terminal, runs the view until it ends, and then puts the terminal back.
 fn run_on_screen(edit state: App, paths: files.Paths) -> ui.Ending {
   (ending, received) = terminal.full_screen(time_to_stop, screen => with ScreenIo = screen.io() {
-    ui.run(edit state, (edit draft, edit provider) => with ui.View = edit provider {
+    // Or else a key that's typed quickly after Esc would be read as Alt and that key, and lost.
+    options = ui.Options { uses_alt: false }
+    ui.run(edit state, options, (edit draft, edit provider) => with ui.View = edit provider {
       view.show(edit draft, (edit asker, request) => files.perform(paths, edit asker, request))
     })
   }) catch e {

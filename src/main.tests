@@ -706,6 +706,10 @@ test "the same, for each key straight after o, on each page" {
   )
 }
 
+test "the same, where a search's notice cuts the list short" {
+  check_typing([:next, :next, :map, :suggest, :page_down, :reverse_pass], 0ms, 6)
+}
+
 test "the same, for each key straight after q or Esc, with an order that isn't saved" {
   asked = [Key.later, Key.quit] + List.filled(each(0, 1), Key.escape)
   check_typing(asked + [each(Key.all), Key.reverse_pass, Key.save], 0ms, 24)

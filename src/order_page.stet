@@ -44,14 +44,33 @@ fn Column.width_in(self, running_order: Order, screen_width: Size) -> ui.Length 
   :fixed(cells)
 }
 
-pub fn show(edit state: App) {
-  ui.with_size((width, height) => {
-    if state.is_map_large {
-      pass_list(edit state, width, 4)
-      return map_panel(state.order, state.selected)
+// This counts the row of titles.
+fn list_height(state: App, page_height: Size) -> Size {
+  if state.is_map_large { 4 } else { min(state.pass_count() + 2, page_height * 47 / 100) }
+}
+
+// The list would go by its height as last drawn, which depends on whether a search's notice has
+// appeared yet. So this takes Page Up and Page Down, and goes by its height with no notice.
+fn handle_page_keys(edit state: App, full_height: Size) {
+  step = max(list_height(state, full_height) - 2, 1)
+  ui.intercept_keys(event => {
+    match event {
+      :key(:page_up, :plain) => state.selected = max(state.selected - step, 0)
+      :key(:page_down, :plain) => state.selected = min(state.selected + step, state.pass_count())
+      else => return false
     }
 
-    pass_list(edit state, width, min(state.pass_count() + 2, height * 47 / 100))
+    true
+  })
+}
+
+// `full_height` is the page's when there's no notice.
+pub fn show(edit state: App, full_height: Size) {
+  if not state.is_confirming_quit { handle_page_keys(edit state, full_height) }
+  ui.with_size((width, height) => {
+    pass_list(edit state, width, list_height(state, height))
+    if state.is_map_large { return map_panel(state.order, state.selected) }
+
     steps_panel(state.order, state.selected)
     ui.row(height: :fixed(height / 3), children: () => {
       map_panel(state.order, state.selected)

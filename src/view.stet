@@ -14,27 +14,31 @@ pub fn show(edit state: App, perform: fn(edit App, Request)) {
   // A search holds the screen up, so it waits for a frame that says so.
   if state.is_searching and ui.after("search", 1ms) { state.suggest() }
 
-  ui.intercept_keys(event => {
+  ui.intercept_keys(_ => {
     // A key that's typed sooner than that is still meant for the suggested order.
-    if state.is_searching and event is not :key(:char('c'), :ctrl) { state.suggest() }
+    if state.is_searching { state.suggest() }
 
     // A notice lasts until the next key.
     state.notice = none
     false
   })
 
-  ui.with_size(height: :fixed(1), children: (width, _) => header(state, width))
-  match state.page {
-    :order => order_page.show(edit state)
-    :cones => cones_page.show(state.order, edit state.selected_street)
-    :sheet => sheet_page(state)
-  }
+  ui.with_size((width, height) => {
+    header(state, width)
+    match state.page {
+      :order => order_page.show(edit state, max(height - 2, 0))
+      :cones => cones_page.show(state.order, edit state.selected_street)
+      :sheet => sheet_page(state)
+    }
 
-  footer(state)
+    footer(state)
+  })
 
   if ui.is_pressed(:tab) { state.page = state.page.next() }
   if ui.is_pressed(:char('o')) { state.is_searching = true }
-  if can_undo(state) and ui.is_pressed(:char('u')) { state.undo() }
+
+  // This listens even with nothing to undo, since the key may be what ends a search.
+  if ui.is_pressed(:char('u')) and can_undo(state) { state.undo() }
   if ui.is_pressed(:char('s')) { perform(edit state, :save_order) }
   if ui.is_pressed(:char('w')) { perform(edit state, :write_sheet) }
   if ui.is_pressed(:char('q')) {
@@ -77,7 +81,7 @@ fn header(state: App, width: Size) {
     max(80, tui.display_width("{title}  {times.join("  ")}  {late}  {totals}"))
   }
 
-  ui.row(gap: 2, () => {
+  ui.row(height: :fixed(1), gap: 2, children: () => {
     ui.label(title, style: styles.strong, width: :fill)
     for time in times { ui.label(time, style: styles.strong) }
     if lateness > 0 { ui.label(late, style: styles.warning) }

@@ -39,6 +39,20 @@ test "the list shows each pass, and what the truck meets on its way there" {
   expect screen_after("jj").contains("would cross #2 in corner F at 22:46:25,")
 }
 
+test "Page Down and Page Up go by a row less than the list shows, and not while q is asking" {
+  (page_down, page_up) = ("\x1b[6~", "\x1b[5~")
+  (keys, row) = each(
+    (page_down, 8),
+    (page_down.repeat(4), 30),
+    ("{end}{page_up}", 22),
+    ("j{page_up}", 0),
+    ("m{page_down}", 2),
+    ("Jq{page_down}", 1),
+    ("\x1b[6;5~", 0),  // With Ctrl, it does nothing.
+  )
+  expect after(keys, samples.five_by_five()).0.selected == row
+}
+
 test "the list doesn't cut a time short" {
   var state = App(
     Order(samples.six_corners_job([
