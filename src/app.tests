@@ -1,7 +1,5 @@
-import ./job_file
+import ./jobs { open }
 import ./samples { short_job }
-
-fn open(text: Str) -> App { App(Order(job_file.parse(text)), text) }
 
 fn forward(positions: [Size]) -> List<Place> { positions.map(from => Place { from }) }
 

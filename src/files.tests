@@ -3,7 +3,7 @@ import sim
 import system { FakeDisk, FakeLog }
 import tasks
 import ./job { Job }
-import ./order { Order }
+import ./jobs
 import ./samples
 
 const original = samples.six_corners_text([
@@ -18,7 +18,7 @@ with Fs, Disk, FileInfo, FileControl = FakeDisk.new(), Log = FakeLog.new()
 
 fn open() -> App {
   Fs.files["night.job"] = copy original.bytes
-  App(Order(job_file.parse(original)), original)
+  jobs.open(original)
 }
 
 fn on_disk() -> Text { Fs.files["night.job"].utf8_lossy() }

@@ -1,7 +1,7 @@
 // Lays one job out in any way that README.md allows, and then opens, edits and saves it.
 import ./app { App }
 import ./job_file
-import ./order { Order }
+import ./jobs { open }
 import ./sheet
 
 // Each corner, tank and street comes as late as it can, so every pass needs a line above it that
@@ -111,8 +111,6 @@ fn Layout.text(self, lines: [Text]) -> Text {
 
   text
 }
-
-fn open(text: Str) -> App { App(Order(job_file.parse(text)), text) }
 
 fn App.sheet(self) -> Text { sheet.text(@order.job, @order.plan) }
 

@@ -3,6 +3,7 @@ import sim
 import sockets { FakeSignals }
 import system { FakeDisk, FakeEnv, FakeLog, FakeStdin, FakeStdout }
 import unix { FakeTerminal }
+import ./jobs { open, sheet_of }
 import ./samples { crossroads, old_town, overpass, short_job, six_corners_text, where_to_split }
 
 fn disk_with_job() -> FakeDisk {
@@ -107,7 +108,7 @@ test "if the save fails, the program says so and doesn't quit" {
 
 test "a job file that someone else has edited isn't overwritten" {
   edited = old_town.replace("dry 25 min", "dry 45 min")
-  var state = App(load(old_town), old_town)
+  var state = open(old_town)
   state.reverse_selected()
   Fs.files["night.job"] = copy edited.bytes
   files.perform(files.Paths { job: "night.job", sheet: "sheet.txt" }, edit state, :save_order)
@@ -117,7 +118,7 @@ test "a job file that someone else has edited isn't overwritten" {
 
 test "after a failing disk and a power cut, the job is whole, and is new if the screen said so" {
   simulate(() => sim.with_crashes(() => {
-    var state = App(load(old_town), old_town)
+    var state = open(old_town)
     state.reverse_selected()
     files.perform(files.Paths { job: "night.job", sheet: "sheet.txt" }, edit state, :save_order)
     if state.is_saved() { Log.line("saved") }
@@ -131,8 +132,7 @@ test "after a failing disk and a power cut, the job is whole, and is new if the 
 test "w writes the sheet for the order on the screen" {
   run_as_written()
   expect exit_code_after("rwqd") == 0
-  expected = load(first_reversed)
-  expect Fs.files["crew-sheet.txt"] == sheet.text(expected.job, expected.plan)
+  expect Fs.files["crew-sheet.txt"] == sheet_of(first_reversed)
 }
 
 test "the sheet never replaces the job" {
@@ -149,12 +149,7 @@ const hill_edge = "pass Hill edge: white, B C, dry 15 min, 16.5 gal/mi"
 // A job with a pass under each street, on lines 12 and 14.
 fn two_streets(first: Str = mill_edge, second: Str = hill_edge) -> Text {
   """
-    start 22:00
-    drive 15 mph
-    paint 5 mph
-    flush 8 min
-    refill 20 min
-    tank white 30 gal
+    {samples.truck}
     corner A 0 0
     corner B 1100 0
     corner C 1100 900

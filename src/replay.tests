@@ -2,18 +2,17 @@
 import random
 import ./crew
 import ./job_file
+import ./jobs { order_of, sheet_of }
 import ./plan
 import ./samples
-import ./sheet
 import ./towns { Grid, GridCorner, Sketch, Town }
 import ./words
 
 fn check(town: Town) {
-  night = job_file.parse(town.job_text())
   if crew.is_possible(town) {
-    _ = crew.follow(town, sheet.text(night, plan.make(night)))
+    _ = crew.follow(town, sheet_of(town.job_text()))
   } else {
-    expect plan.make(night) fails :no_route(_, _)
+    expect plan.make(job_file.parse(town.job_text())) fails :no_route(_, _)
   }
 }
 
@@ -33,25 +32,23 @@ test "the same, in towns with no round numbers" (seed: u64) { check(towns.random
 test "a deadline a minute before, at or after a cone time marks just the late streets" (seed: u64) {
   town = towns.random_town(seed)
   if not crew.is_possible(town) { return }
-  night = job_file.parse(town.job_text())
   var strict = town.with_deadlines(seed)
-  for street, shown in crew.follow(town, sheet.text(night, plan.make(night))).reopenings() {
+  for street, shown in crew.follow(town, sheet_of(town.job_text())).reopenings() {
     due = shown + 60 * (Int(seed % 3) - 1)
     if town.start < due <= town.start + 86_400 { strict.deadlines[street] = due }
   }
 
   check(strict)
-  expect plan.make(job_file.parse(strict.job_text())) == plan.make(night)
+  expect order_of(strict.job_text()).plan == order_of(town.job_text()).plan
 }
 
 test "a set time moves just its own street's cones, and never onto wet paint" (seed: u64) {
   town = towns.random_town(seed)
   if not crew.is_possible(town) { return }
-  night = job_file.parse(town.job_text())
 
   // Some are a minute before, at or after the minute that the street is dry.
   var timed = town.with_set_times(seed), rng = random.new(seed)
-  for street, shown in crew.follow(town, sheet.text(night, plan.make(night))).reopenings() {
+  for street, shown in crew.follow(town, sheet_of(town.job_text())).reopenings() {
     due = shown + 60 * rng.between(-1, 1)
     if rng.below(2) == 0 and town.start < due <= town.start + 86_400 {
       timed.deadlines[street] = due
@@ -60,7 +57,7 @@ test "a set time moves just its own street's cones, and never onto wet paint" (s
   }
 
   check(timed)
-  expect plan.make(job_file.parse(timed.job_text())) == plan.make(night)
+  expect order_of(timed.job_text()).plan == order_of(town.job_text()).plan
 }
 
 test "a pass that has to be split, for any reason, is refused with where to split it" (
@@ -99,11 +96,10 @@ test "those towns meet every kind of row, midnight, later days, wrapping, bridge
       continue
     }
 
-    night = job_file.parse(town.job_text())
-    planned = plan.make(night)
-    if planned.end > 86_400 { past_midnight += 1 }
-    if not night.network.bridges.is_empty() { with_bridges += 1 }
-    sheets.add(sheet.text(night, planned))
+    opened = order_of(town.job_text())
+    if opened.plan.end > 86_400 { past_midnight += 1 }
+    if not opened.job.network.bridges.is_empty() { with_bridges += 1 }
+    sheets.add(sheet_of(town.job_text()))
   }
 
   expect 0 < refused < 25 and past_midnight > 25 and with_bridges > 25

@@ -103,13 +103,8 @@ pub const where_to_split: Text = "Neither half paints the corner at the split, "
 //     W ----- E
 //       \ |
 //         S
-pub const crossroads = """
-  start 22:00
-  drive 15 mph
-  paint 5 mph
-  flush 8 min
-  refill 20 min
-  tank white 30 gal
+pub const crossroads: Text = """
+  {truck}
   corner W 0 900
   corner E 2200 900
   corner N 1100 1800
@@ -134,7 +129,7 @@ pub const junction: Text = crossroads
 pub fn long_street(names: [Text]) -> Job {
   corners = List.filled_by(names.size, at => "corner {names[at]} {400 * at} 0")
   job_file.parse("""
-    {crossroads.lines()[..6].join("\n")}
+    {truck}
     {corners.join("\n")}
     yard {names[0]}
     street Main St: {names.join(" - ")}

@@ -4,9 +4,8 @@ import extra/term_ui as ui
 import extra/tui
 import ./app { App }
 import ./crew { Crew, Turn }
-import ./job_file
+import ./jobs { open, sheet_of }
 import ./order { Order }
-import ./sheet
 import ./street_map
 import ./towns { Pass, Town, in_seconds, is_span_of }
 import ./view
@@ -56,11 +55,6 @@ fn Screen.after(edit self, keys: Str) -> List<Text> {
   })
 
   frame.text().lines().map(line => copy line)
-}
-
-fn printed(town: Town) -> Text {
-  opened = Order(job_file.parse(town.job_text()))
-  sheet.text(opened.job, opened.plan)
 }
 
 fn word_after(line: Str, label: Str) -> Str? { (try line.cut_text(label).1).words().first() }
@@ -223,7 +217,7 @@ fn check_sheet_page(lines: [Text], worked: Crew) {
   town = worked.town
   check_names_are_whole(lines, town)
   page = lines.map(line => line.trim_suffix("┃").trim_end()).join("\n")
-  whole = printed(town)
+  whole = sheet_of(town.job_text())
   expect whole
     .replace(" ", "")
     .replace("\n", "")
@@ -242,11 +236,8 @@ type Rows = Int where 24 <= it <= 50
 fn check_screens(town: Town, first_row: Int, keys: [Key], size: (Int, Int)) {
   if not crew.is_possible(town) { return }
   var foreman = Foreman { town, selected: first_row % (town.passes.size + 1) }
-  var worked = crew.follow(town, printed(town))
-  var screen = Screen {
-    state: App(Order(job_file.parse(town.job_text())), town.job_text()),
-    session: ui.Session.new(size),
-  }
+  var worked = crew.follow(town, sheet_of(town.job_text()))
+  var screen = Screen { state: open(town.job_text()), session: ui.Session.new(size) }
 
   is_wide = size.0 >= 80
   check_order_page(screen.after("j".repeat(foreman.selected)), worked, foreman.selected, is_wide)
@@ -254,7 +245,7 @@ fn check_screens(town: Town, first_row: Int, keys: [Key], size: (Int, Int)) {
     lines = screen.after(key.typed)
     if foreman.press(key) {
       back_before = worked.now
-      worked = crew.follow(foreman.town, printed(foreman.town))
+      worked = crew.follow(foreman.town, sheet_of(foreman.town.job_text()))
       check_notice(lines[lines.size - 1], worked.now - back_before)
     }
 

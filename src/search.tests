@@ -2,16 +2,13 @@
 import random
 import ./crew
 import ./job_file
-import ./plan
+import ./jobs { order_of, sheet_of }
 import ./samples { short_job }
-import ./sheet
 import ./towns { Pass, Town }
 import ./clock
 
-fn open(text: Str) -> Order { Order(job_file.parse(text)) }
-
 fn suggested(text: Str, limit: Work = work_limit) -> Order {
-  var running_order = open(text)
+  var running_order = order_of(text)
   running_order.apply(:rearrange(suggest(running_order, limit).places))
   running_order
 }
@@ -62,7 +59,7 @@ test "a marked pass isn't reversed against a one-way street" {
 fn after_midnight(hours: Int, minutes: Int) -> Int { 3600 * (24 + hours) + 60 * minutes }
 
 test "the example's streets open over an hour sooner, with no pass reversed" {
-  (before, after) = (open(samples.old_town), suggested(samples.old_town))
+  (before, after) = (order_of(samples.old_town), suggested(samples.old_town))
   expect before.score().all_open == after_midnight(1, 25)
   expect after.score().all_open <= after_midnight(0, 20)
   expect after.job.passes.all(pass => before.job.passes.has(pass))
@@ -71,7 +68,7 @@ test "the example's streets open over an hour sooner, with no pass reversed" {
 test "a grid's thirty passes end nearly four hours sooner, and a fresh search agrees" {
   set_time_limit(120s)
   text = samples.five_by_five()
-  expect open(text).score().all_open == after_midnight(6, 7)
+  expect order_of(text).score().all_open == after_midnight(6, 7)
 
   found = suggested(text)
   expect found.score().all_open <= after_midnight(2, 15) and suggested(text) == found
@@ -89,8 +86,7 @@ test "a job with too many passes to search still has each color painted together
 // Minutes late, All open and Back, as a crew that follows the sheet finds them.
 fn model_score(town: Town, passes: [Pass]) -> (Int, Int, Int) {
   reordered = Town { ..town, passes }
-  night = job_file.parse(reordered.job_text())
-  worked = crew.follow(reordered, sheet.text(night, plan.make(night)))
+  worked = crew.follow(reordered, sheet_of(reordered.job_text()))
   (worked.total_lateness(), worked.reopenings().values().max() else 0, worked.now)
 }
 
@@ -128,7 +124,7 @@ fn nearby_orders(town: Town, passes: [Pass]) -> List<List<Pass>> {
 
 // The suggested order, which has to be an allowed one.
 fn suggested_passes(town: Town, limit: Work = work_limit) -> List<Pass> {
-  places = suggest(open(town.job_text()), limit).places
+  places = suggest(order_of(town.job_text()), limit).places
   expect places.map(place => place.from).sorted() == List.filled_by(town.passes.size, at => at)
 
   passes = places.map(place => directions(town, town.passes[place.from])[Int(place.is_reversed)])
@@ -145,7 +141,7 @@ fn model_suggestion(town: Town, limit: Work = work_limit) -> List<Pass> {
 
 // For where the crew would be too slow.
 fn planned_score(town: Town, passes: [Pass]) -> Score {
-  open(Town { ..town, passes }.job_text()).score()
+  order_of(Town { ..town, passes }.job_text()).score()
 }
 
 // At most this many passes, with or without deadlines, holds and marks.
@@ -214,12 +210,12 @@ test "nor does one with thirty passes on a hundred corners, as the planner finds
 test "wherever the work runs out, the suggestion is allowed and no worse" (seed: u64, spare: u16) {
   town = limited_town(seed, 8)
   if not crew.is_possible(town) { return }
-  passes = model_suggestion(town, work_to_plan(open(town.job_text())) + spare)
+  passes = model_suggestion(town, work_to_plan(order_of(town.job_text())) + spare)
   expect passes.size == town.passes.size
 }
 
 test "a search says whether it was cut short" {
-  job = open(short_job)
+  job = order_of(short_job)
   expect suggest(job, work_to_plan(job) + each(-1, 1000)).is_cut_short
   expect not suggest(job).is_cut_short
 }

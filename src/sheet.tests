@@ -1,13 +1,13 @@
-import ./job_file
+import ./jobs { sheet_of }
 import ./samples
 
 test "a sheet has every kind of step, and then the cones" {
-  night = samples.six_corners_job([
+  job = samples.six_corners_text([
     "Top center: yellow, A B C, dry 30.5 min, 10 gal/mi",
     "East edge: white, C F, dry 3 min, 20 gal/mi",
     "West edge: white, A D, dry 1 min, 20 gal/mi",
   ])
-  expect text(night, plan.make(night)) == """
+  expect sheet_of(job) == """
     Striping: crew sheet
     3 passes, 14m30s waiting, 1 flush, 1 refill
     Leave A with full tanks and a clean gun. Drive at 30 mph, paint at 6 mph.
@@ -43,27 +43,20 @@ test "a sheet has every kind of step, and then the cones" {
 }
 
 test "a detour says what it avoids" {
-  night = samples.six_corners_job(["top: white, A B, dry 30 min, 10 gal/mi"])
-  expect text(night, plan.make(night)).contains(
+  job = samples.six_corners_text(["top: white, A B, dry 30 min, 10 gal/mi"])
+  expect sheet_of(job).contains(
     "00:10:00  DETOUR  would cross #1 on Top A-B at 00:10:00, dry 00:40:00\n00:10:00  Drive   Middle south B-E\n"
   )
 }
 
 test "a course of numbered corners wraps between them" {
   names = List.filled_by(25, at => "{at + 1}")
-  night = job_file.parse(
-    samples.six_corners
-      + names.map(name => "\ncorner {name} -{name}00 0").join("")
-      + "\nstreet Bottom: D - {names.join(" - ")}"
-      + "\npass Long edge: white, {names.join(" ")}, dry 1 min, 10 gal/mi"
-  )
-  expect text(night, plan.make(night))
+  job = samples.six_corners
+    + names.map(name => "\ncorner {name} -{name}00 0").join("")
+    + "\nstreet Bottom: D - {names.join(" - ")}"
+    + "\npass Long edge: white, {names.join(" ")}, dry 1 min, 10 gal/mi"
+  expect sheet_of(job)
     .contains("west 1-2-3-4-5-6-7-8-9-10-11-12-13-14-\n                  15-16-17-")
-}
-
-fn sheet_of(job: Str) -> Text {
-  night = job_file.parse(job)
-  text(night, plan.make(night))
 }
 
 test "on a divided road, a row points the way that the truck sets off" {

@@ -1,5 +1,5 @@
 import ./crew { Crew }
-import ./job_file
+import ./jobs { order_of }
 import ./samples
 import ./sheet
 import ./towns { Grid, GridCorner, Sketch, Town }
@@ -25,16 +25,16 @@ test "the map shows the wet line, the way around it and the next pass" {
 }
 
 test "names that don't fit are left out" {
-  expect drawn(Order(job_file.parse(samples.old_town)), 0, (19, 5)).lines()[4].starts_with("@+═▷═I")
+  expect drawn(order_of(samples.old_town), 0, (19, 5)).lines()[4].starts_with("@+═▷═I")
 }
 
 test "a name isn't cut short at the map's edge" {
   text = "{samples.six_corners}\ncorner Annex 10550 9000\nstreet East: C - Annex"
-  expect drawn(Order(job_file.parse(text)), 0, (19, 5)).lines()[0].trim() == "+"
+  expect drawn(order_of(text), 0, (19, 5)).lines()[0].trim() == "+"
 }
 
 test "any turn can be drawn at any size" (columns: u8, rows: u8, turn: u8) {
-  _ = drawn(Order(job_file.parse(samples.old_town)), turn % 10, (columns, rows))
+  _ = drawn(order_of(samples.old_town), turn % 10, (columns, rows))
 }
 
 test "a slanted block covers the same cells in both directions" (across: i8, down: i8) {
@@ -105,7 +105,7 @@ type Rows = Int where 1 <= it <= 16
 
 fn check_every_turn(town: Town, size: (Int, Int)) {
   if not crew.is_possible(town) { return }
-  running_order = Order(job_file.parse(town.job_text()))
+  running_order = order_of(town.job_text())
   worked = crew.follow(town, sheet.text(running_order.job, running_order.plan))
   for turn in 0..=town.passes.size {
     var frame = Frame.new(size)

@@ -1,12 +1,10 @@
 // A Session runs the view with no terminal.
-import ./job_file
+import ./jobs { open, order_of }
 import ./order { Order }
 import ./samples
 
 const down = "\x1b[B"
 const end = "\x1b[F"
-
-fn open(text: Str) -> App { App(Order(job_file.parse(text)), text) }
 
 fn old_town() -> App { open(samples.old_town) }
 
@@ -211,7 +209,7 @@ const breakable_names = ["本町通-1丁目", "Elm–Main-North"]
 
 test "the sheet's page keeps a name whole in any line, whatever it's written in" {
   name = each(breakable_names)
-  opened = Order(job_file.parse(samples.junction.replace("X", name)))
+  opened = order_of(samples.junction.replace("X", name))
   expect sheet_page_of(opened, (each(36..60), 80)).count(name)
     == sheet.text(opened.job, opened.plan).count(name)
 }
