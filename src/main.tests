@@ -4,6 +4,7 @@ import sockets { FakeSignals }
 import system { FakeDisk, FakeEnv, FakeLog, FakeStdin, FakeStdout }
 import unix { FakeTerminal }
 import ./jobs { open, sheet_of }
+import ./keyboard { Key }
 import ./samples { crossroads, old_town, overpass, short_job, six_corners_text, where_to_split }
 
 fn disk_with_job() -> FakeDisk {
@@ -30,7 +31,7 @@ test "q quits, and the terminal is put back" {
 
 test "Ctrl-C isn't a success" {
   run_as_written()
-  Stdin.after(1s, "\x03")
+  Stdin.after(1s, Key.interrupt.typed)
   expect main() == 130
 }
 
@@ -93,7 +94,7 @@ test "s saves the order, and so does s on the way out" {
 
 test "an order that isn't saved is printed, and the file is left alone" {
   run_as_written()
-  (keys, code) = each(("rqd", 0), ("r\x03", 130))
+  (keys, code) = each(("rqd", 0), ("r{Key.interrupt}", 130))
   expect exit_code_after(keys) == code and Fs.files["night.job"] == old_town
   expect Stdout.out.contains("This order wasn't saved:\n1. Main center, west H-G-F-E\n")
 }
@@ -101,7 +102,7 @@ test "an order that isn't saved is printed, and the file is left alone" {
 test "if the save fails, the program says so and doesn't quit" {
   run_as_written()
   Fs.free_bytes = 0
-  Stdin.after(2s, "\x03")
+  Stdin.after(2s, Key.interrupt.typed)
   expect exit_code_after("rqs") == 130
   expect Stdout.out.contains("Not saved") and Fs.files["night.job"] == old_town
 }
@@ -631,30 +632,6 @@ test "a suggestion reverses a marked pass, whose line keeps its mark and its com
   printed = printed_sheet(saved)
   expect printed.contains("23:18:58  Done")
     and printed.lines().last()?.starts_with("23:33  ") == true
-}
-
-table Key      | typed: Str {
-  suggest      | "o"
-  undo         | "u"
-  tab          | "\t"
-  escape       | "\x1b"
-  quit         | "q"
-  save         | "s"
-  discard      | "d"
-  write        | "w"
-  map          | "m"
-  reverse_pass | "r"
-  later        | "J"
-  earlier      | "K"
-  next         | "j"
-  previous     | "k"
-  down         | "\x1b[B"
-  up           | "\x1b[A"
-  page_down    | "\x1b[6~"
-  page_up      | "\x1b[5~"
-  home         | "\x1b[H"
-  end          | "\x1b[F"
-  interrupt    | "\x03"
 }
 
 // What the foreman is left with: the job file, and the order on the screen if that isn't saved.

@@ -1,25 +1,23 @@
 // Presses keys in generated towns. A model foreman keeps the order that they should give, the model
 // crew works a job that's written in that order, and the screen has to agree with the crew.
-import extra/term_ui as ui
 import extra/tui
-import ./app { App }
 import ./crew { Crew, Turn }
+import ./fake_screen { Screen }
 import ./jobs { open, sheet_of }
+import ./keyboard { Key }
 import ./order { Order }
 import ./street_map
 import ./towns { Pass, Town, in_seconds, is_span_of }
-import ./view
 
-table Key      | typed: Str {
-  down         | "j"
-  up           | "k"
-  later        | "J"
-  earlier      | "K"
-  reverse_pass | "r"
-  undo         | "u"
+// The keys that the model foreman knows.
+table OrderKey | key: Key {
+  next         | :next
+  previous     | :previous
+  later        | :later
+  earlier      | :earlier
+  reverse_pass | :reverse_pass
+  undo         | :undo
 }
-
-const end_key = "\x1b[F"
 
 // `past` has the order before each edit that hasn't been undone.
 type Foreman { town: Town, selected: Int, past: List<List<Pass>> = [] }
@@ -28,8 +26,8 @@ type Foreman { town: Town, selected: Int, past: List<List<Pass>> = [] }
 fn Foreman.press(edit self, key: Key) -> Bool {
   (before, row) = (copy @town.passes, @selected)
   match key {
-    :down => @selected = min(row + 1, before.size)
-    :up => @selected = max(row - 1, 0)
+    :next => @selected = min(row + 1, before.size)
+    :previous => @selected = max(row - 1, 0)
     :later if row + 1 < before.size => @selected += 1
     :earlier if 0 < row < before.size => @selected -= 1
     :reverse_pass if row < before.size and @town.can_paint(before[row].corners.reversed()) =>
@@ -45,16 +43,8 @@ fn Foreman.press(edit self, key: Key) -> Bool {
   is_changed
 }
 
-type Screen { state: App, session: ui.Session }
-
 fn Screen.after(edit self, keys: Str) -> List<Text> {
-  @session.send_keys(keys)
-  edit state = @state
-  frame = @session.render((edit provider) => with ui.View = edit provider {
-    view.show(edit state, (edit _asker, _) => {})
-  })
-
-  frame.text().lines().map(line => copy line)
+  @press(keys).text().lines().map(line => copy line)
 }
 
 fn word_after(line: Str, label: Str) -> Str? { (try line.cut_text(label).1).words().first() }
@@ -229,28 +219,27 @@ fn check_sheet_page(lines: [Text], worked: Crew) {
   expect rows[..whole_rows] == worked.turns.flat_map(turn => turn.rows)[..whole_rows]
 }
 
-type Keys = List<Key> where it.size <= 6
+type Keys = List<OrderKey> where it.size <= 6
 type Columns = Int where 60 <= it <= 130
 type Rows = Int where 24 <= it <= 50
 
-fn check_screens(town: Town, first_row: Int, keys: [Key], size: (Int, Int)) {
+fn check_screens(town: Town, first_row: Int, keys: [OrderKey], size: (Int, Int)) {
   if not crew.is_possible(town) { return }
   var foreman = Foreman { town, selected: first_row % (town.passes.size + 1) }
   var worked = crew.follow(town, sheet_of(town.job_text()))
-  var screen = Screen { state: open(town.job_text()), session: ui.Session.new(size) }
-
+  var screen = Screen(open(town.job_text()), size)
   is_wide = size.0 >= 80
   check_order_page(screen.after("j".repeat(foreman.selected)), worked, foreman.selected, is_wide)
-  for key in keys {
-    lines = screen.after(key.typed)
-    if foreman.press(key) {
+  for pressed in keys {
+    lines = screen.after(pressed.key.typed)
+    if foreman.press(pressed.key) {
       back_before = worked.now
       worked = crew.follow(foreman.town, sheet_of(foreman.town.job_text()))
       check_notice(lines[lines.size - 1], worked.now - back_before)
     }
 
     // view.tests says which row an undo selects.
-    if key is :undo { foreman.selected = screen.state.selected }
+    if pressed is :undo { foreman.selected = screen.state.selected }
     check_order_page(lines, worked, foreman.selected, is_wide)
   }
 
@@ -259,7 +248,7 @@ fn check_screens(town: Town, first_row: Int, keys: [Key], size: (Int, Int)) {
   if worked.done > 0 { check_cones(cones_page[2..size.1 - 1], worked) }
 
   check_sheet_page(screen.after("\t")[2..size.1 - 1], worked)
-  check_names_are_whole(screen.after(end_key), town)
+  check_names_are_whole(screen.after(Key.end.typed), town)
 }
 
 test "whatever keys are pressed, the screen agrees with a crew that follows the sheet" (
@@ -274,7 +263,7 @@ test "whatever keys are pressed, the screen agrees with a crew that follows the 
 
 // A quick run gives the test above only a few towns.
 test "the same, for each key on a standard screen and a narrow one" {
-  keys: List<Key> = [:later, :reverse_pass, :up, :earlier, :undo, :down]
+  keys: List<OrderKey> = [:later, :reverse_pass, :previous, :earlier, :undo, :next]
   check_screens(towns.random_town(u64(each(0..20))), 1, keys, (each(80, 60), 24))
 }
 
@@ -291,7 +280,7 @@ test "the same, where advice to split a pass takes four" {
 }
 
 test "the same, in towns whose corners have hyphens" {
-  keys: List<Key> = [:reverse_pass, :down, :reverse_pass, :down, :reverse_pass, :down]
+  keys: List<OrderKey> = [:reverse_pass, :next, :reverse_pass, :next, :reverse_pass, :next]
   check_screens(towns.random_town(u64(5 * each(0..12) + 4)), 0, keys, (each(60, 66, 72), 24))
 }
 
@@ -309,5 +298,5 @@ test "the same, in towns with set times" {
 
 test "the same, in towns with holds" (seed: u64, first_row: u8, keys: Keys) {
   town = towns.random_town(seed).with_holds(seed)
-  check_screens(town, first_row, [Key.later, Key.later] + keys, (80, 30))
+  check_screens(town, first_row, [OrderKey.later, OrderKey.later] + keys, (80, 30))
 }

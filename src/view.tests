@@ -1,29 +1,24 @@
-// A Session runs the view with no terminal.
+import ./fake_screen { Screen }
 import ./jobs { open, order_of }
+import ./keyboard { Key }
 import ./order { Order }
 import ./samples
 
-const down = "\x1b[B"
-const end = "\x1b[F"
-
 fn old_town() -> App { open(samples.old_town) }
 
-fn render(edit session: ui.Session, edit state: App) -> tui.Frame {
-  session.render((edit provider) => with ui.View = edit provider {
-    show(edit state, (edit _asker, _) => {})
-  })
-}
-
 fn after(keys: Str, job: Str = samples.old_town) -> (App, tui.Frame) {
-  var state = open(job), session = ui.Session.new((80, 24))
-  session.send_keys(keys)
-  _ = render(edit session, edit state)
-  session.advance(1ms)  // A search begins once the screen has said so.
-  frame = render(edit session, edit state)
-  (state, frame)
+  var screen = Screen(open(job))
+  frame = screen.press_and_wait(keys)
+  (screen.state, frame)
 }
 
 fn screen_after(keys: Str, job: Str = samples.old_town) -> Text { after(keys, job).1.text() }
+
+// For a screen of another size. It doesn't wait for a search.
+fn screen_of(take running_order: Order, size: (Int, Int), keys: Str = "") -> Text {
+  var screen = Screen(App(running_order, ""), size)
+  screen.press(keys).text()
+}
 
 fn selection_after(keys: Str, job: Str = samples.old_town) -> Text {
   ui.highlighted_text(after(keys, job).1).words().list().join(" ")
@@ -31,36 +26,31 @@ fn selection_after(keys: Str, job: Str = samples.old_town) -> Text {
 
 test "the list shows each pass, and what the truck meets on its way there" {
   expect selection_after("") == "1 Main center yellow east 25m 22:01:31"
-  expect selection_after("j{down}jk")
+  expect selection_after("j{Key.down}jk")
     == "3 Main north edge white west 15m 22:49:01 flush detour+wait 7m36s"
-  expect selection_after(end).starts_with("Back to Yard")
+  expect selection_after(Key.end.typed).starts_with("Back to Yard")
   expect screen_after("jj").contains("would cross #2 in corner F at 22:46:25,")
 }
 
 test "Page Down and Page Up go by a row less than the list shows, and not while q is asking" {
-  (page_down, page_up) = ("\x1b[6~", "\x1b[5~")
   (keys, row) = each(
-    (page_down, 8),
-    (page_down.repeat(4), 30),
-    ("{end}{page_up}", 22),
-    ("j{page_up}", 0),
-    ("m{page_down}", 2),
-    ("Jq{page_down}", 1),
-    ("\x1b[6;5~", 0),  // With Ctrl, it does nothing.
+    ("{Key.page_down}", 8),
+    ("{Key.page_down}".repeat(4), 30),
+    ("{Key.end}{Key.page_up}", 22),
+    ("j{Key.page_up}", 0),
+    ("m{Key.page_down}", 2),
+    ("Jq{Key.page_down}", 1),
+    (keyboard.ctrl_page_down, 0),
   )
   expect after(keys, samples.five_by_five()).0.selected == row
 }
 
 test "the list doesn't cut a time short" {
-  var state = App(
-    Order(samples.six_corners_job([
-      "slow: white, A B, dry 1500 min, 1 gal/mi",
-      "back: white, B A, dry 12.5 min, 1 gal/mi",
-    ])),
-    "",
-  )
-  var session = ui.Session.new((80, 24))
-  expect render(edit session, edit state).text().contains("12m30s 01:10:00+1d")
+  job = samples.six_corners_text([
+    "slow: white, A B, dry 1500 min, 1 gal/mi",
+    "back: white, B A, dry 12.5 min, 1 gal/mi",
+  ])
+  expect screen_after("", job).contains("12m30s 01:10:00+1d")
 }
 
 test "the selection follows a pass that's moved" {
@@ -69,7 +59,8 @@ test "the selection follows a pass that's moved" {
 }
 
 test "nothing moves past either end, and the drive home stays last" {
-  expect after(each("K", "{end}K", "{end}J", "{end}r", "{end}kJ")).0.order == old_town().order
+  expect after(each("K", "{Key.end}K", "{Key.end}J", "{Key.end}r", "{Key.end}kJ")).0.order
+    == old_town().order
 }
 
 test "r reverses a pass, and says what that did until the next key" {
@@ -115,9 +106,9 @@ test "u takes back one edit at a time" {
 
 test "Tab goes to the cones, to the sheet and back" {
   expect screen_after("").contains("23:20 Canal St #4")
-  expect selection_after("\t{down}").starts_with("00:51 Main St #8 across E")
+  expect selection_after("\t{Key.down}").starts_with("00:51 Main St #8 across E")
   expect screen_after("\t\t").contains("22:00:00  Drive   Depot Rd east Yard-I")
-  expect screen_after("\t\t{end}").contains("01:25  Elm St, once #9 is dry")
+  expect screen_after("\t\t{Key.end}").contains("01:25  Elm St, once #9 is dry")
   expect screen_after("j\t\t\t") == screen_after("j")
 }
 
@@ -128,16 +119,16 @@ test "the order can't be edited while it's out of sight" {
 test "q asks first if the order has changed" {
   expect screen_after("J").starts_with("*Old Town")
   expect screen_after("Jq").contains("The order isn't saved")
-  expect not screen_after("Jq\x1b").contains("The order isn't saved")
+  expect not screen_after("Jq{Key.escape}").contains("The order isn't saved")
   expect not screen_after("JKq").contains("The order isn't saved")
 }
 
 fn check_keys(job: Str, choices: [Str], keys: [u8], size: (Int, Int)) {
-  var state = open(job), session = ui.Session.new(size)
-  for key in keys { session.send_keys(choices[key % choices.size]) }
-  _ = render(edit session, edit state)
+  var screen = Screen(open(job), size)
+  _ = screen.press(keys.map(key => choices[key % choices.size]).join(""))
 
-  original = open(job).order
+  edit state = screen.state
+  original = order_of(job)
   passes = state.order.job.passes
   expect passes.size == original.job.passes.size
     and original.job.passes.all(pass => passes.has(pass) or passes.has(pass.reversed()))
@@ -146,7 +137,7 @@ fn check_keys(job: Str, choices: [Str], keys: [u8], size: (Int, Int)) {
   expect state.order == original
 }
 
-const editing_keys = ["j", "k", "J", "K", "r", "u", "\t", down, end]
+const editing_keys = ["j", "k", "J", "K", "r", "u", "\t", Key.down.typed, Key.end.typed]
 
 test "no keys lose a pass on any screen, and u undoes them all" (
   keys: List<u8>,
@@ -165,9 +156,7 @@ test "the same with o, in a job that's quick to search" (keys: List<u8>, columns
 }
 
 test "a job with no passes can be looked at" {
-  var state = App(Order(samples.six_corners_job([])), ""), session = ui.Session.new((80, 24))
-  session.send_keys("jkJKru\t")
-  expect render(edit session, edit state).text().contains("No street needs cones.")
+  expect screen_after("jkJKru\t", samples.six_corners).contains("No street needs cones.")
 }
 
 test "m gives the map the room of the other panels, and the keys still work" {
@@ -176,15 +165,12 @@ test "m gives the map the room of the other panels, and the keys still work" {
 }
 
 test "a narrow screen keeps the names and the finishing time" {
-  var state = old_town(), session = ui.Session.new((60, 24))
-  screen = render(edit session, edit state).text()
+  screen = screen_of(old_town().order, (60, 24))
   expect screen.contains("Main center") and screen.contains("Back 01:07")
 }
 
 fn sheet_page_of(running_order: Order, size: (Int, Int)) -> Text {
-  var state = App(running_order, ""), session = ui.Session.new(size)
-  session.send_keys("\t\t")
-  render(edit session, edit state).text()
+  screen_of(running_order, size, "\t\t")
 }
 
 test "a row wraps between names that have hyphens, on paper and on a narrow screen" {
@@ -216,10 +202,8 @@ test "the sheet's page keeps a name whole in any line, whatever it's written in"
 
 test "so does the panel of steps, when it has room only for those about wet paint" {
   name = each(breakable_names)
-  var state = App(Order(samples.long_street(["A", name])), "")
-  var session = ui.Session.new((each(45..70), 14))
-  session.send_keys("j")
-  panel = render(edit session, edit state).text().cut_text("│WAIT").1?.cut_text("╰").0
+  screen = screen_of(Order(samples.long_street(["A", name])), (each(45..70), 14), "j")
+  panel = screen.cut_text("│WAIT").1?.cut_text("╰").0
   expect panel?.count(name) == 2  // The truck waits there, and the wet block ends there.
 }
 
@@ -280,9 +264,7 @@ test "long names and long nights don't cut the lateness short, or the sign of an
 test "a panel that's too short for every street still has the whole mark on its last row" {
   streets = ["Elm St", "Main St", "Canal St", "1st Ave", "2nd Ave", "3rd Ave", "4th Ave"]
   job = samples.old_town + streets.map(street => "open {street}: by 23:00\n").join("")
-  var state = open(job), session = ui.Session.new((80, each(18, 21, 24)))
-  rows = render(edit session, edit state)
-    .text()
+  rows = screen_of(order_of(job), (80, each(18, 21, 24)))
     .lines()
     .filter_map(line => { line.cut_text("LATE ").1.map(rest => copy rest) })
 
@@ -292,7 +274,7 @@ test "a panel that's too short for every street still has the whole mark on its 
 test "a move that would break a hold is refused, and there's nothing to undo" {
   (state, frame) = after(each("J", "jK"), samples.second_held)
   expect frame.text().contains("Refused: 2nd center is held after Main center.")
-  expect state.order == open(samples.second_held).order and state.edits.is_empty()
+  expect state.order == order_of(samples.second_held) and state.edits.is_empty()
 }
 
 test "a pass with several holds moves freely until it meets any of them" {
@@ -311,10 +293,9 @@ test "the key hints are whole at 80 columns, on every page" {
 }
 
 test "o says that it's searching before it begins" {
-  var state = old_town(), session = ui.Session.new((80, 24))
-  session.send_keys("o")
-  expect render(edit session, edit state).text().contains("Searching for a better order")
-  expect state.order == old_town().order
+  var screen = Screen(old_town())
+  expect screen.press("o").text().contains("Searching for a better order")
+  expect screen.state.order == old_town().order
 }
 
 test "o puts the best order on the screen, with the same pass selected" {
@@ -329,18 +310,12 @@ test "o puts the best order on the screen, with the same pass selected" {
 }
 
 test "a second o finds nothing, one u brings back the file's order, and q doesn't ask" {
-  var state = open(samples.short_job), session = ui.Session.new((80, 24))
-  for key in ["jjj", "o", "o"] {
-    session.send_keys(key)
-    _ = render(edit session, edit state)
-    session.advance(1ms)
-    _ = render(edit session, edit state)
-  }
+  var screen = Screen(open(samples.short_job))
+  for keys in ["jjj", "o", "o"] { _ = screen.press_and_wait(keys) }
 
-  expect state.notice == :info("Found no better order.")
-  session.send_keys("uq")
-  _ = render(edit session, edit state)
-  expect state.order == open(samples.short_job).order and session.has_quit()
+  expect screen.state.notice == :info("Found no better order.")
+  _ = screen.press("uq")
+  expect screen.state.order == order_of(samples.short_job) and screen.session.has_quit()
 }
 
 test "the edits before a suggestion are undone after it" {
@@ -388,12 +363,11 @@ test "o finds nothing in a job with no passes" {
 }
 
 test "an o that comes just as a search begins starts another, which ends too" {
-  var state = open(samples.short_job), session = ui.Session.new((80, 24))
+  var screen = Screen(open(samples.short_job))
   for keys in ["o", "o", ""] {
-    session.advance(1ms)
-    session.send_keys(keys)
-    _ = render(edit session, edit state)
+    screen.session.advance(1ms)
+    _ = screen.press(keys)
   }
 
-  expect not state.is_searching and state.notice == :info("Found no better order.")
+  expect not screen.state.is_searching and screen.state.notice == :info("Found no better order.")
 }
