@@ -4,6 +4,8 @@ import ./job_file
 
 pub const old_town: Str = embed "../examples/old-town.job"
 
+pub const first_reversed: Text = old_town.replace("yellow, E F G H", "yellow, H G F E")
+
 // The example's first five passes. This has 43 lines.
 pub const short_job: Text = old_town.lines()[..43].join("\n") + "\n"
 
