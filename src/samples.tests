@@ -66,6 +66,19 @@ pub const truck = """
   tank white 30 gal
   """
 
+// Two passes along one street. This has 13 lines.
+pub const small_job: Text = """
+  {truck}
+  corner A 0 0
+  corner B 1100 0
+  corner C 2200 0
+  yard A
+  street Main St: A - B - C
+  pass West: white, A B, dry 10 min, 16.5 gal/mi
+  pass East: white, B C, dry 60 min, 16.5 gal/mi
+
+  """
+
 //     E <-------- D
 //     A --> B --> C
 pub const divided_road: Text = """

@@ -88,3 +88,19 @@ test "a slanted block goes by its longer side, and on a tie by north or south" {
     """)
     .contains(" {word} A-B,")
 }
+
+test "a job with no passes has no cones or set times, and a # ends its title" {
+  job = samples.small_job.replace("pass", "# pass") + "title Job #4411\nopen Main St: at 23:00"
+  expect sheet_of(job) == """
+    Job: crew sheet
+    0 passes, 0s waiting, 0 flushes, 0 refills
+    Leave A with full tanks and a clean gun. Drive at 15 mph, paint at 5 mph.
+    Never run ahead of these times. If you fall behind, don't catch up: make every
+    later time, and the cones, later by as much.
+
+    22:00:00  Done    at A
+
+    CONES UP
+
+    """
+}

@@ -261,6 +261,13 @@ test "long names and long nights don't cut the lateness short, or the sign of an
   expect frame.text().contains("LATE {late}│") and screen_after("J\t", job).contains("LATE {late}")
 }
 
+test "while a street is late, the top line has the totals only if all of it fits" {
+  late = order_of("{samples.small_job}open Main St: by 22:30")
+  expect screen_of(late, (83, 24)).lines()[0]
+    == "Striping  Back 23:07  All open 23:05  Late 35m  1h00m waiting, 0 flushes, 0 refills"
+  expect screen_of(late, (82, 24)).lines()[0].ends_with("Late 35m")
+}
+
 test "a panel that's too short for every street still has the whole mark on its last row" {
   streets = ["Elm St", "Main St", "Canal St", "1st Ave", "2nd Ave", "3rd Ave", "4th Ave"]
   job = samples.old_town + streets.map(street => "open {street}: by 23:00\n").join("")
@@ -275,6 +282,11 @@ test "a move that would break a hold is refused, and there's nothing to undo" {
   (state, frame) = after(each("J", "jK"), samples.second_held)
   expect frame.text().contains("Refused: 2nd center is held after Main center.")
   expect state.order == order_of(samples.second_held) and state.edits.is_empty()
+}
+
+test "a refusal ends with one period, even after a name that has its own" {
+  job = samples.small_job.replace("West", "W. Main St.") + "hold East: after W. Main St."
+  expect screen_after("J", job).lines()[23] == "Refused: East is held after W. Main St."
 }
 
 test "a pass with several holds moves freely until it meets any of them" {
@@ -340,6 +352,11 @@ test "after o, the top line has what's still late, and the notice names it" {
   screen = screen_after("o", samples.main_st_due)
   expect screen.lines()[0].contains("All open 23:46  Late 16m")
   expect screen.lines()[23] == "Main St is still late, by 16m."
+}
+
+test "a search that finds nothing better names the late street too" {
+  expect screen_after("o", "{samples.small_job}open Main St: by 22:30").lines()[22..]
+    == ["Found no better order.", "Main St is still late, by 35m."]
 }
 
 test "after o, every street can be on time" {

@@ -36,6 +36,8 @@ pub fn Running.wait_for(edit self, text: Str) {
   }
 }
 
+pub fn Running.last_line(self) -> Text { @screen.frame(0).text().lines()[23] }
+
 pub fn Running.wait_for_end(take self) {
   terminal = Exec.stream(@child, :input) else panic("it has no terminal")
 

@@ -46,9 +46,26 @@ fn suggest_and_save(job: Str) -> Text {
   io.read_text("night.job")
 }
 
+fn last_line_after_search(job: Str) -> Text {
+  io.save("night.job", job)
+  var program = console.start()
+  program.wait_for("0 center")
+  program.press("o")
+  program.wait_for("in full.")
+  line = program.last_line()
+  program.press("qd")
+  program.wait_for_end()
+  line
+}
+
 fn main() {
   job = grid()
   saved = suggest_and_save(job)
   if saved == job { panic("it found no better order") }
   if suggest_and_save(job) != saved { panic("a fresh run suggested another order") }
+
+  notice = last_line_after_search(job)
+  if notice != "135 is still late, by 508h10m. The job is too large to search in full." {
+    panic("the notice ends with {notice}")
+  }
 }

@@ -3,8 +3,8 @@ import sim
 import ../files
 import ../jobs { open, sheet_of }
 import ../keyboard { Key }
-import ../main { exit_code_after }
-import ../samples { first_reversed, old_town }
+import ../main { exit_code, exit_code_after, printed_sheet }
+import ../samples { first_reversed, old_town, small_job }
 
 with main
 
@@ -64,4 +64,20 @@ test "the sheet never replaces the job" {
   Stdin.after(2s, "q")
   expect exit_code_after("w") == 0
   expect Fs.files["night.job"] == old_town and Stdout.out.contains("it would replace the job file")
+}
+
+test "with --sheet, w writes to that file just what --print gives" {
+  run_as_written()
+  printed = printed_sheet(small_job)
+  Env.arguments = ["night.job", "--sheet", "out.txt"]
+  Stdin.after(2s, "q")
+  expect exit_code_after("w") == 0 and Stdout.out.contains("Wrote the crew's sheet to out.txt.")
+  expect Fs.files["out.txt"] == printed and not Fs.files.has("crew-sheet.txt")
+}
+
+test "--print ignores --sheet" {
+  Fs.files["night.job"] = copy small_job.bytes
+  Env.arguments = ["night.job", "--print", "--sheet", "out.txt"]
+  expect exit_code() == 0 and Stdout.out == sheet_of(small_job)
+  expect Fs.files.keys() == ["night.job"]
 }

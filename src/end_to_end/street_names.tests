@@ -5,20 +5,9 @@ import ../samples
 with main
 
 // A street in two pieces, whose second is the later to dry. This has 15 lines.
-fn two_pieces(west: Str, east: Str, last_line: Str) -> Text {
-  """
-    {samples.truck}
-    corner A 0 0
-    corner B 1100 0
-    corner C 2200 0
-    yard A
-    street {west}: A - B
-    street {east}: B - C
-    pass West: white, A B, dry 10 min, 16.5 gal/mi
-    pass East: white, B C, dry 60 min, 16.5 gal/mi
-    {last_line}
-
-    """
+fn two_pieces(west: Str, east: Str, last_line: Str = "") -> Text {
+  pieces = "street {west}: A - B\nstreet {east}: B - C"
+  "{samples.small_job.replace("street Main St: A - B - C", pieces)}{last_line}\n"
 }
 
 test "a name with another kind of space, or with none, is the same street's" {
@@ -43,4 +32,11 @@ test "a name with any other difference is another street's" {
   other = each("Main St.", "Main-St", "Main's St", "Maín St", "Main Street")
   expect cone_rows(two_pieces("Main St", other, "open Main St: by 22:30"))
     == ["22:13  Main St, once #1 is dry, due 22:30", "23:05  {other}, once #2 is dry"]
+}
+
+test "an accented letter is the same as one character or two, but isn't the plain letter" {
+  expect cone_rows(two_pieces("Pe\u{f1}a St", "Pen\u{303}a St"))
+    == ["23:05  Pe\u{f1}a St, once #2 is dry"]
+  expect cone_rows(two_pieces("Pe\u{f1}a St", "Pena St"))
+    == ["22:13  Pe\u{f1}a St, once #1 is dry", "23:05  Pena St, once #2 is dry"]
 }
