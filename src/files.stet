@@ -1,7 +1,7 @@
 // Saves the order and the crew's sheet. A failure is shown, and the foreman can carry on.
 import io
 import ./app { App, Request }
-import ./job_file
+import ./job_file/rewrite
 import ./sheet
 
 pub data Paths { job: Path, sheet: Path }
@@ -26,7 +26,7 @@ fn save_order(path: Path, edit state: App) {
   claim if succeeds { io.update returned _ and state.is_saved() }
   claim if fails { not state.is_saved() }
 
-  text = job_file.with_order(state.saved_text, state.order.job)
+  text = rewrite.with_order(state.saved_text, state.order.job)
   state.mark_unsaved()
   io.update(path, wait: wait_for_other_saves, found => {
     contents = found else fail Refusal.job_changed

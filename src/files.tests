@@ -3,6 +3,7 @@ import sim
 import system { FakeDisk, FakeLog }
 import tasks
 import ./job { Job }
+import ./job_file
 import ./jobs
 import ./samples
 

@@ -1,18 +1,15 @@
-// Reads a job from the text that the foreman writes, and saves its order there. README.md describes
-// the format.
+// Reads a job from the text that the foreman writes. README.md describes the format.
 import unicode
 import ./clock { Time }
 import ./crossings
 import ./job { Color, Deadline, Delay, Gallons, GallonsPerMile, Hold, Job, Mph, Pass, Truck }
-import ./streets { Block, Coordinate, Corner, CornerId, Hop, Network, StreetId }
+import ./job_file/mistakes { Mistake, expected, missing, mistake }
+import ./job_file/street_checks
+import ./job_file/syntax {
+  parse_coordinate, parse_minutes, parse_positive, split_keyword, split_name,
+}
+import ./streets { Block, Corner, CornerId, Hop, Network, StreetId }
 import ./words
-
-// `line_number` is none if the mistake is something that the file lacks.
-pub data Mistake { message: Text, line_number: Int? = none }
-
-type Amount = Decimal(2)
-
-const byte_order_mark = "\u{feff}"
 
 // A pass as its line gives it. Saving can put it on any pass's line, so its tank, corners and
 // blocks aren't looked up until the whole file has been read.
@@ -50,49 +47,6 @@ type Draft {
   holds: List<WrittenHold> = [],
 }
   claim @network.is_measured() and @network.has_no_twins()
-
-fn mistake(message: Str) -> Mistake { Mistake { message } }
-
-fn expected(example: Str) -> Mistake { mistake("expected something like \"{example}\"") }
-
-fn missing(example: Str) -> Mistake { mistake("it needs a line such as \"{example}\"") }
-
-// Returns a line's first word and the rest, without any comment.
-fn split_keyword(line: Str) -> (Str, Str) {
-  content = line.cut('#').0.trim()
-  keyword = content.words().first() else return ("", "")
-  (keyword, content.trim_prefix(keyword).trim())
-}
-
-// Reads an amount such as "16.5 gal".
-fn parse_hundredths(text: Str, unit: Str) -> Int {
-  [digits, word] = text.words().list() else fail expected("10 {unit}")
-  if word != unit { fail expected("10 {unit}") }
-  wrong = mistake("{digits} should be a number from 0 to 1000000, with two decimals at most")
-  amount = Amount.read(digits) else fail wrong
-  if amount < 0 or amount > 1_000_000 { fail wrong }
-  amount.units
-}
-
-fn parse_positive(text: Str, unit: Str) -> Int {
-  hundredths = parse_hundredths(text, unit)
-  if hundredths == 0 { fail mistake("it has to be more than 0 {unit}") }
-  hundredths
-}
-
-// Rounds up to a whole second.
-fn parse_minutes(text: Str) -> Delay { (parse_hundredths(text, "min") * 60).ceil_div(100) }
-
-fn parse_coordinate(digits: Str) -> Coordinate {
-  feet = digits.to_int() else fail mistake("{digits} should be a whole number of feet")
-  Coordinate.of(feet) else fail mistake("{digits} feet is too far away")
-}
-
-// Splits "Main St: A - B" at its colon.
-fn split_name(text: Str) -> (Str, Str)? {
-  (name, some(rest)) = text.cut(':') else return none
-  if name.is_blank() { none } else { (name.trim(), rest) }
-}
 
 fn set_once<T>(edit setting: T?, take value: T) {
   if setting is not none { fail mistake("an earlier line already gives that") }
@@ -318,37 +272,6 @@ fn Draft.add_line(edit self, line: Str, line_number: Int) {
   }
 }
 
-// If a street left out one of its corners, the truck would drive through wet lines there.
-fn check_for_skipped_corners(network: Network) {
-  claim if succeeds { crossings.skips_no_corner(network) }
-
-  for block in network.blocks {
-    (from, to) = (network.corners[block.forward.from], network.corners[block.forward.to])
-    if network.corners.first_where(corner => corner.is_between(from, to)) is some(skipped) {
-      street = network.streets[block.forward.street]
-      fail mistake(
-        "{street} has to list {skipped.name}, which is between {from.name} and {to.name}"
-      )
-    }
-  }
-}
-
-// A junction that lacks its corner looks just like a bridge, so the foreman has to say which it is.
-fn check_for_unmarked_crossings(network: Network) {
-  proved require network.is_measured() and network.has_no_twins()
-  proved require crossings.skips_no_corner(network)
-
-  (one, other) = crossings.find_unmarked(network) else return
-  (over, under) = (network.names_along([one]).join(" "), network.names_along([other]).join(" "))
-
-  // The bridge's line comes last, with no period, so that it can be copied as it stands.
-  fail mistake(
-    "{words.block(network, one.from, one.to)} crosses {words.block(network, other.from, other.to)} "
-      + "where there's no corner. If they meet, add a corner that both streets list. "
-      + "If one goes over the other, add this line: bridge {over} over {under}"
-  )
-}
-
 pub fn parse(text: Str) -> Job {
   claim if succeeds {
     result.network.is_measured() and result.network.has_no_twins()
@@ -369,12 +292,12 @@ pub fn parse(text: Str) -> Job {
   })
 
   // This comes first, since no bridge line is a cure for it.
-  check_for_skipped_corners(draft.network)
+  street_checks.check_for_skipped_corners(draft.network)
   for written in copy draft.bridges {
     draft.mark_bridge(written) catch e { fail Mistake { ..e, line_number: written.line_number } }
   }
 
-  check_for_unmarked_crossings(draft.network)
+  street_checks.check_for_unmarked_crossings(draft.network)
   start = draft.start else fail missing("start 22:00")
   deadlines = draft.look_up_deadlines(start)
   holds = draft.look_up_holds(passes)
@@ -394,53 +317,4 @@ pub fn parse(text: Str) -> Job {
     deadlines,
     holds,
   }
-}
-
-// The name of the pass on this line, if it's a pass.
-fn pass_name(line: Str) -> Text? {
-  spaced = line.replace("\t", " ")
-  ("pass", rest) = split_keyword(spaced) else return none
-  (try split_name(rest)).0
-}
-
-// Gives a pass's line these corners. If it has them already, its spacing is left alone.
-fn with_corners(line: Str, corners: Str) -> Text {
-  (name, some(details)) = line.cut(':') else panic("a pass that was read has a name")
-  var fields = details.split(',').list()
-  if fields[1].words().list().join(" ") == corners { return line }
-  course = " {corners}"
-  fields[1] = course
-  "{name}:{fields.join(",")}"
-}
-
-// Rewrites the text that a job was read from, to give its passes their new order and directions.
-// A pass takes its own line's comment with it, and every other line stays as it was.
-pub fn with_order(text: Str, night: Job) -> Text {
-  // The mark belongs to the file, and not to a pass on its first line.
-  mark = if text.starts_with(byte_order_mark) { byte_order_mark } else { "" }
-  old_lines = text.trim_prefix(mark).split('\n').list()
-
-  var pass_lines = Map<Text, Str>()
-  for line in old_lines {
-    if pass_name(line) is some(name) { pass_lines[name] = line.trim_end_chars("\r") }
-  }
-
-  var lines = List<Text>(), placed = 0
-  for line in old_lines {
-    if pass_name(line) is none {
-      lines.push(line)
-      continue
-    }
-
-    pass = night.passes[placed]
-    moved = with_corners(pass_lines[pass.name], night.network.names_along(pass.hops).join(" "))
-    ending = line[line.trim_end_chars("\r").size..]
-    lines.push(moved + ending)
-    placed += 1
-  }
-
-  rewritten = mark + lines.join("\n")
-  reads_back = (parse(rewritten) == night) catch _ { false }
-  if not reads_back { panic("the rewritten file doesn't hold the same job") }
-  rewritten
 }

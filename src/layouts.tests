@@ -1,6 +1,7 @@
 // Lays one job out in any way that README.md allows, and then opens, edits and saves it.
 import ./app { App }
 import ./job_file
+import ./job_file/rewrite
 import ./jobs { open }
 import ./sheet
 
@@ -155,7 +156,7 @@ test "in any layout, any order is saved by moving only the passes, and opens the
       :suggest => state.suggest()
       :undo => state.undo()
       :save => {
-        saved = job_file.with_order(state.saved_text, state.order.job)
+        saved = rewrite.with_order(state.saved_text, state.order.job)
         expect saved == layout.text(lines_in_order(lines, state))
 
         reopened = open(saved)

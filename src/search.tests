@@ -1,7 +1,7 @@
 // The search against a slow model, which has each order written as a job file and planned in full.
 import random
 import ./crew
-import ./job_file
+import ./job_file/rewrite
 import ./jobs { order_of, sheet_of }
 import ./samples { short_job }
 import ./towns { Pass, Town }
@@ -52,7 +52,7 @@ test "a suggestion keeps a hold" {
 test "a marked pass isn't reversed against a one-way street" {
   found = suggested(short_job.replace("gal/mi\n", "gal/mi, either way\n"))
   expect outline(found).ends_with("; 23:30 23:16:28")
-  expect job_file.with_order(short_job.replace("gal/mi\n", "gal/mi, either way\n"), found.job)
+  expect rewrite.with_order(short_job.replace("gal/mi\n", "gal/mi, either way\n"), found.job)
     .contains("Canal lane: white, I J K L,")
 }
 
