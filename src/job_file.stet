@@ -3,7 +3,7 @@ import unicode
 import ./clock { Time }
 import ./crossings
 import ./job { Color, Deadline, Delay, Gallons, GallonsPerMile, Hold, Job, Mph, Pass, Truck }
-import ./job_file/mistakes { Mistake, expected, missing, mistake }
+import ./job_file/mistakes { expected, missing, mistake, on_line }
 import ./job_file/street_checks
 import ./job_file/syntax {
   parse_coordinate, parse_minutes, parse_positive, split_keyword, split_name,
@@ -41,12 +41,14 @@ type Draft {
   refill_time: Delay? = none,
   tanks: Map<Color, Gallons> = Map(),
   network: Network = Network {},
+  street_ids: Map<Text, StreetId> = Map(),  // By `street_key`.
   passes: List<WrittenPass> = [],
   bridges: List<WrittenBridge> = [],
   deadlines: List<WrittenDeadline> = [],
   holds: List<WrittenHold> = [],
 }
   claim @network.is_measured() and @network.has_no_twins()
+  claim every _, street in @street_ids { street < @network.streets.size }
 
 fn set_once<T>(edit setting: T?, take value: T) {
   if setting is not none { fail mistake("an earlier line already gives that") }
@@ -96,6 +98,15 @@ fn street_key(name: Str) -> Text {
   unicode.name_key(plain)
 }
 
+fn Draft.find_street(self, name: Str) -> StreetId? { @street_ids.get(street_key(name)) }
+
+fn Draft.add_street_name(edit self, name: Str) -> StreetId {
+  street = @network.streets.size
+  @network.streets.push(name)
+  @street_ids[street_key(name)] = street
+  street
+}
+
 // A street that's in several pieces has a line for each.
 fn Draft.add_street(edit self, text: Str) {
   wrong = expected("street Main St: A - B > C")
@@ -103,10 +114,7 @@ fn Draft.add_street(edit self, text: Str) {
   parts = course.words().list()
   if parts.size < 3 or parts.size % 2 == 0 { fail wrong }
 
-  key = street_key(name)
-  street = @network.streets.find_where(known => street_key(known) == key) else @network.streets.size
-  if street == @network.streets.size { @network.streets.push(name) }
-
+  street = @find_street(name) else @add_street_name(name)
   for at in 1..parts.size by 2 {
     (left, link, right) = (parts[at - 1], parts[at], parts[at + 1])
     if link is not "-" | ">" | "<" { fail wrong }
@@ -202,18 +210,17 @@ fn Draft.mark_bridge(edit self, written: WrittenBridge) {
 }
 
 fn Draft.look_up_deadlines(self, start: Time) -> Map<StreetId, Deadline> {
-  keys = @network.streets.map(street => street_key(street))
   var deadlines = Map<StreetId, Deadline>()
   for written in @deadlines {
-    line_number = written.line_number
-    street = keys.find(street_key(written.street))
-      else fail Mistake { message: "there's no street {written.street}", line_number }
-    if deadlines.has(street) {
-      fail Mistake { message: "{@network.streets[street]} already has a deadline", line_number }
-    }
+    on_line(written.line_number, () => {
+      street = @find_street(written.street) else fail mistake("there's no street {written.street}")
+      if deadlines.has(street) {
+        fail mistake("{@network.streets[street]} already has a deadline")
+      }
 
-    due = clock.first_after(start, written.time_of_day)
-    deadlines[street] = Deadline { due, is_set: written.is_set }
+      due = clock.first_after(start, written.time_of_day)
+      deadlines[street] = Deadline { due, is_set: written.is_set }
+    })
   }
 
   deadlines
@@ -223,22 +230,21 @@ fn Draft.look_up_holds(self, passes: [Pass]) -> List<Hold> {
   names = Set.of(passes.map(pass => pass.name))
   var holds = Set<Hold>()
   for WrittenHold { line_number, hold } in @holds {
-    for name in [hold.pass, hold.after] {
-      if not names.has(name) {
-        fail Mistake { message: "there's no pass {name}", line_number }
+    on_line(line_number, () => {
+      for name in [hold.pass, hold.after] {
+        if not names.has(name) { fail mistake("there's no pass {name}") }
       }
-    }
 
-    if holds.has(hold) {
-      fail Mistake { message: "an earlier line already gives that hold", line_number }
-    }
-
-    holds.add(hold)
+      is_new = holds.add(hold)
+      if not is_new { fail mistake("an earlier line already gives that hold") }
+    })
   }
 
-  if @holds.first_where(written => written.hold.is_broken_by(passes)) is some(broken) {
-    message = "{words.hold(broken.hold)}, but comes before it"
-    fail Mistake { message, line_number: broken.line_number }
+  // Every hold has to be sound before the order is blamed.
+  for WrittenHold { line_number, hold } in @holds {
+    on_line(line_number, () => {
+      if hold.is_broken_by(passes) { fail mistake("{words.hold(hold)}, but comes before it") }
+    })
   }
 
   holds.keys()
@@ -282,19 +288,15 @@ pub fn parse(text: Str) -> Job {
   var draft = Draft {}
   for at, line in text.lines() {
     line_number = at + 1
-    draft.add_line(line.replace("\t", " "), line_number) catch e {
-      fail Mistake { ..e, line_number }
-    }
+    on_line(line_number, () => draft.add_line(line.replace("\t", " "), line_number))
   }
 
-  passes = draft.passes.map(written => {
-    draft.look_up(written) catch e { fail Mistake { ..e, line_number: written.line_number } }
-  })
+  passes = draft.passes.map(written => on_line(written.line_number, () => draft.look_up(written)))
 
   // This comes first, since no bridge line is a cure for it.
   street_checks.check_for_skipped_corners(draft.network)
   for written in copy draft.bridges {
-    draft.mark_bridge(written) catch e { fail Mistake { ..e, line_number: written.line_number } }
+    on_line(written.line_number, () => draft.mark_bridge(written))
   }
 
   street_checks.check_for_unmarked_crossings(draft.network)

@@ -1,3 +1,4 @@
+import ./job_file/mistakes { Mistake }
 import ./samples { old_town, six_corners }
 
 test "the example is read" {
