@@ -1,5 +1,7 @@
+import ./job { Pass }
 import ./job_file/mistakes { Mistake }
 import ./samples { old_town, six_corners }
+import ./streets { Block, Hop }
 
 test "the example is read" {
   night = parse(old_town)
