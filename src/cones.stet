@@ -1,6 +1,6 @@
 // When each street can reopen.
 import ./clock { Seconds, Time }
-import ./job { Job }
+import ./job { Job, WholeMinute }
 import ./plan { Step, Stripe }
 import ./streets { CornerId, Network, StreetId }
 import ./wet { Line }
@@ -171,9 +171,6 @@ pub fn schedule(night: Job, steps: [Step]) -> List<Reopening> {
   reopenings
 }
 
-// This is false if the paint is still wet at the set time, so that the street is late.
-pub fn Reopening.is_at_set_time(self, night: Job) -> Bool { night.set_time(@street) == @cone_time }
-
 // How far the street's cone time, which is rounded up to a minute, is past its deadline.
 pub fn Reopening.lateness(self, night: Job) -> Seconds {
   claim result >= 0 and result % 60 == 0
@@ -184,4 +181,18 @@ pub fn Reopening.lateness(self, night: Job) -> Seconds {
 
   due = night.deadlines.get(@street)?.due else return 0
   max(@cone_time.round_up(60) - due, 0)
+}
+
+// How a street's cone time compares with its deadline.
+pub type Standing =
+  | no_deadline
+  | set  // The paint is dry by the set time, and the cones come up at that minute.
+  | due(WholeMinute)
+  | late(due: WholeMinute, lateness: Seconds)  // It misses a `by` time or a set time.
+
+pub fn Reopening.standing(self, night: Job) -> Standing {
+  deadline = night.deadlines.get(@street) else return :no_deadline
+  lateness = @lateness(night)
+  if lateness > 0 { return :late(deadline.due, lateness) }
+  if deadline.is_set { :set } else { :due(deadline.due) }
 }

@@ -2,21 +2,30 @@
 import extra/term_ui as ui
 import extra/tui
 import ./clock
-import ./cones { Reopening }
-import ./job { Job }
+import ./cones { Standing }
 import ./order { Order }
 import ./styles
 import ./words
 
-const columns = [
-  ui.TableColumn { title: "Cones up", width: :fixed(9) },
-  ui.TableColumn { title: "Street" },
-  ui.TableColumn { title: "Last to dry" },
-  ui.TableColumn { title: "Since the start" },
-]
+table Column | title: Str {
+  time       | "Cones up"
+  street     | "Street"
+  last_line  | "Last to dry"
+  bar        | "Since the start"
+  deadline   | "Deadline"
+}
 
-fn deadline_style(night: Job, reopening: Reopening) -> tui.Style {
-  if reopening.lateness(night) > 0 { styles.warning } else { styles.good }
+// The deadlines get all the room that they need, since a part of one could be misread.
+fn Column.layout(self, widest_deadline: Size) -> ui.TableColumn {
+  match self {
+    :time => ui.TableColumn { title: @title, width: :fixed(9) }
+    :street | :last_line | :bar => ui.TableColumn { title: @title }
+    :deadline => ui.TableColumn { title: @title, width: :fixed(widest_deadline) }
+  }
+}
+
+fn standing_style(standing: Standing) -> tui.Style {
+  if standing is :late(_, _) { styles.warning } else { styles.good }
 }
 
 pub fn show(running_order: Order, edit selected: Size) {
@@ -24,27 +33,26 @@ pub fn show(running_order: Order, edit selected: Size) {
   last = reopenings.last()
     else return ui.panel("", height: :fill, children: () => ui.label("No street needs cones."))
 
-  // The deadlines get all the room that they need, since a part of one could be misread.
-  deadlines = reopenings.map(reopening => words.deadline_marks(night, reopening).join(", "))
-  var shown = copy columns[..]
-  if deadlines.map(text => text.size).max() is some(widest) and widest > 0 {
-    shown.push(ui.TableColumn { title: "Deadline", width: :fixed(widest) })
-  }
+  standings = reopenings.map(reopening => reopening.standing(night))
+  deadlines = standings.map(standing => words.standing_in_full(standing, night.start))
+  widest_deadline = deadlines.map(text => text.size).max() else 0
+  shown = Column.all.filter(column => column is not :deadline or widest_deadline > 0)
+  columns = shown.map(column => column.layout(widest_deadline))
 
-  selected = ui.table_list("cones", shown, reopenings.size, selected, (row, column) => {
+  selected = ui.table_list("cones", columns, reopenings.size, selected, (row, at) => {
     reopening = reopenings[row]
-    match column {
-      0 => ui.label(clock.to_the_minute(reopening.cone_time, night.start))
-      1 => ui.label(night.network.streets[reopening.street])
-      2 => ui.label(words.last_line(night.network, reopening))
-      3 => ui.progress_bar(
+    match shown[at] {
+      :time => ui.label(clock.to_the_minute(reopening.cone_time, night.start))
+      :street => ui.label(night.network.streets[reopening.street])
+      :last_line => ui.label(words.last_line(night.network, reopening))
+      :bar => ui.progress_bar(
         reopening.cone_time - night.start,
         last.cone_time - night.start,
         styles.stop,
       )
-      else => ui.label(
+      :deadline => ui.label(
         deadlines[row],
-        style: if row == selected { tui.Style {} } else { deadline_style(night, reopening) },
+        style: if row == selected { tui.Style {} } else { standing_style(standings[row]) },
       )
     }
   })
@@ -58,12 +66,13 @@ pub fn panel(running_order: Order, selected_pass: Size) {
       time = clock.to_the_minute(reopening.cone_time, night.start)
       style = if reopening.line.pass == selected_pass { styles.stop } else { tui.Style {} }
       text = "{time} {night.network.streets[reopening.street]} #{reopening.line.pass + 1}"
+      standing = reopening.standing(night)
 
-      // There's room for one mark, and a long name gives way to it.
+      // A long name gives way to the street's standing.
       ui.row(gap: 1, () => {
         ui.label(text, style: style, width: :fill)
-        if words.deadline_marks(night, reopening).last() is some(mark) {
-          ui.label(mark, style: deadline_style(night, reopening))
+        if standing is not :no_deadline {
+          ui.label(words.standing_in_brief(standing, night.start), style: standing_style(standing))
         }
       })
     }

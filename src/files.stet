@@ -47,7 +47,7 @@ fn write_sheet(paths: Paths, state: App) {
   }
 
   if io.is_same_file(paths.job, paths.sheet) { fail Refusal.sheet_is_job }
-  io.save(paths.sheet, sheet.text(state.order.job, state.order.plan))
+  io.save(paths.sheet, sheet.text(state.order))
 }
 
 pub fn perform(paths: Paths, edit state: App, request: Request) {

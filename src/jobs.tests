@@ -8,7 +8,4 @@ pub fn order_of(text: Str) -> Order { Order(job_file.parse(text)) }
 
 pub fn open(text: Str) -> App { App(order_of(text), text) }
 
-pub fn sheet_of(text: Str) -> Text {
-  running_order = order_of(text)
-  sheet.text(running_order.job, running_order.plan)
-}
+pub fn sheet_of(text: Str) -> Text { sheet.text(order_of(text)) }

@@ -113,7 +113,7 @@ fn Layout.text(self, lines: [Text]) -> Text {
   text
 }
 
-fn App.sheet(self) -> Text { sheet.text(@order.job, @order.plan) }
+fn App.sheet(self) -> Text { sheet.text(@order) }
 
 // The original lines, with the screen's passes in the places that passes had.
 fn lines_in_order(original: [Text], state: App) -> List<Text> {

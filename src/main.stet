@@ -73,7 +73,7 @@ fn run(options: Options) -> u8 {
   text = io.read_text(options.job.path()) catch e { fail Failure { message: "{e}" } }
   var state = App(load(text), text)
   if options.print {
-    io.write_stdout(sheet.text(state.order.job, state.order.plan)) catch e {
+    io.write_stdout(sheet.text(state.order)) catch e {
       fail Failure { message: "can't print the sheet: {e}" }
     }
 

@@ -1,9 +1,10 @@
 // The crew's timed sheet.
 import extra/tui
 import ./clock { Time }
-import ./cones
+import ./cones { Reopening }
 import ./job { Job }
-import ./plan { Plan, Step, Stripe }
+import ./order { Order }
+import ./plan { Step, Stripe }
 import ./streets { Hop }
 import ./words
 
@@ -98,50 +99,64 @@ pub fn rows(night: Job, steps: [Step]) -> List<Row> {
   found
 }
 
-pub fn text(night: Job, planned: Plan, width: Size = page_width) -> Text {
-  truck = night.truck
-  driving = truck.driving_speed.text().without_trailing_zeros()
-  painting = truck.painting_speed.text().without_trailing_zeros()
+fn heading(running_order: Order) -> Text {
+  night = running_order.job
+  driving = night.truck.driving_speed.text().without_trailing_zeros()
+  painting = night.truck.painting_speed.text().without_trailing_zeros()
   yard = night.network.corners[night.yard].name
-  var page = """
+  var lines = """
     {night.title}: crew sheet
-    {night.passes.size.with_noun("pass", "passes")}, {words.totals(planned)}
+    {night.passes.size.with_noun("pass", "passes")}, {words.totals(running_order.plan)}
     Leave {yard} with full tanks and a clean gun. Drive at {driving} mph, paint at {painting} mph.
     Never run ahead of these times. If you fall behind, don't catch up: make every
     later time, and the cones, later by as much.
 
     """
 
-  reopenings = cones.schedule(night, planned.steps)
-  if reopenings.any(reopening => reopening.is_at_set_time(night)) {
-    page.add("""
+  if running_order.reopenings.any(reopening => reopening.standing(night) is :set) {
+    lines.add("""
       A set time doesn't move. Make its dry time later instead, and lift those
       cones at whichever of the two is later.
 
       """)
   }
 
+  lines
+}
+
+// A blank line comes before each pass's steps, and before the drive home.
+fn timed_rows(running_order: Order, width: Size) -> Text {
+  (night, planned) = (running_order.job, running_order.plan)
+  var lines = ""
   for turn in 0..=night.passes.size {
-    page.add("\n")
+    lines.add("\n")
     for row in rows(night, planned.turn(turn)) {
-      for line in row.lines(night, min(width, page_width)) { page.add("{line}\n") }
+      for line in row.lines(night, width) { lines.add("{line}\n") }
     }
   }
 
-  page.add("{clock.to_the_second(planned.end, night.start)}  Done    at {yard}\n\nCONES UP\n")
-  for reopening in reopenings {
-    time = clock.to_the_minute(reopening.cone_time, night.start)
-    street = night.network.streets[reopening.street]
-    if reopening.is_at_set_time(night) {
-      dry = clock.to_the_minute(reopening.line.dry_at, night.start)
-      page.add("{time}  {street}, at its set time, dry {dry}\n")
-      continue
-    }
+  yard = night.network.corners[night.yard].name
+  lines.add("{clock.to_the_second(planned.end, night.start)}  Done    at {yard}\n")
+  lines
+}
 
-    page.add("{time}  {street}, once {words.last_line(night.network, reopening)} is dry")
-    for mark in words.deadline_marks(night, reopening) { page.add(", {mark}") }
-    page.add("\n")
+fn cone_row(night: Job, reopening: Reopening) -> Text {
+  standing = reopening.standing(night)
+  once_dry = "once {words.last_line(night.network, reopening)} is dry"
+  reason = match standing {
+    :no_deadline => once_dry
+    :due(_) | :late(_, _) => "{once_dry}, {words.standing_in_full(standing, night.start)}"
+    :set => "at its set time, dry {clock.to_the_minute(reopening.line.dry_at, night.start)}"
   }
 
+  time = clock.to_the_minute(reopening.cone_time, night.start)
+  "{time}  {night.network.streets[reopening.street]}, {reason}\n"
+}
+
+pub fn text(running_order: Order, width: Size = page_width) -> Text {
+  var page = heading(running_order)
+  page.add(timed_rows(running_order, min(width, page_width)))
+  page.add("\nCONES UP\n")
+  for reopening in running_order.reopenings { page.add(cone_row(running_order.job, reopening)) }
   page
 }

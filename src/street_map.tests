@@ -106,7 +106,7 @@ type Rows = Int where 1 <= it <= 16
 fn check_every_turn(town: Town, size: (Int, Int)) {
   if not crew.is_possible(town) { return }
   running_order = order_of(town.job_text())
-  worked = crew.follow(town, sheet.text(running_order.job, running_order.plan))
+  worked = crew.follow(town, sheet.text(running_order))
   for turn in 0..=town.passes.size {
     var frame = Frame.new(size)
     draw(edit frame, running_order, turn)

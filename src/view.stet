@@ -94,7 +94,7 @@ fn sheet_page(state: App) {
   ui.with_size((width, _) => {
     // The last column is for the scroll bar.
     (night, room) = (state.order.job, max(width - 1, 0))
-    text = sheet.text(night, state.order.plan, width: room)
+    text = sheet.text(state.order, width: room)
     lines = text.lines()
     ui.scroll_list("sheet", lines.size, at => {
       ui.text(sheet.with_names_whole(night, lines[at], room))

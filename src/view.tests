@@ -176,7 +176,7 @@ fn sheet_page_of(running_order: Order, size: (Int, Int)) -> Text {
 test "a row wraps between names that have hyphens, on paper and on a narrow screen" {
   names = List.filled_by(12, at => "Main-{at + 1}")
   opened = Order(samples.long_street(names))
-  page = each(sheet.text(opened.job, opened.plan), sheet_page_of(opened, (60, 24)))
+  page = each(sheet.text(opened), sheet_page_of(opened, (60, 24)))
   row = page.cut_text("PAINT").1?.cut_text(" gal").0 else panic("{page} has no pass")
   expect row.lines().size > 1
   expect row.replace("┃", "").words().list().join(" ").contains("east {names.join(" to ")},")
@@ -186,8 +186,8 @@ test "a name that's too long for a row's margin, or for the heading's line, is s
   name = "Martin-Luther-King-Boulevard-and-Washington-Avenue"
   opened = Order(samples.long_street([name, "{name}-East"]))
   page = sheet_page_of(opened, (60, 50))
-  expect page.count(name) == sheet.text(opened.job, opened.plan).count(name)
-  expect page.count("{name}-East") == sheet.text(opened.job, opened.plan).count("{name}-East")
+  expect page.count(name) == sheet.text(opened).count(name)
+  expect page.count("{name}-East") == sheet.text(opened).count("{name}-East")
 }
 
 // Left to itself, the screen would break these after a dash, or between any two characters.
@@ -196,8 +196,7 @@ const breakable_names = ["本町通-1丁目", "Elm–Main-North"]
 test "the sheet's page keeps a name whole in any line, whatever it's written in" {
   name = each(breakable_names)
   opened = order_of(samples.junction.replace("X", name))
-  expect sheet_page_of(opened, (each(36..60), 80)).count(name)
-    == sheet.text(opened.job, opened.plan).count(name)
+  expect sheet_page_of(opened, (each(36..60), 80)).count(name) == sheet.text(opened).count(name)
 }
 
 test "so does the panel of steps, when it has room only for those about wet paint" {

@@ -1,6 +1,6 @@
 // The phrases that the screen and the crew's sheet share.
-import ./clock
-import ./cones { Reopening }
+import ./clock { Time }
+import ./cones { Reopening, Standing }
 import ./job { Hold, Job, Pass }
 import ./plan { Plan, Refusal }
 import ./streets { CornerId, Hop, Network, Spot }
@@ -52,14 +52,21 @@ pub fn last_line(network: Network, reopening: Reopening) -> Text {
   "#{reopening.line.pass + 1} across {network.corners[corner].name}"
 }
 
-// Such as "due 23:30" and "LATE 49m", or just "set". There are none if the street has no deadline.
-pub fn deadline_marks(night: Job, reopening: Reopening) -> List<Text> {
-  if reopening.is_at_set_time(night) { return ["set"] }
-  due = night.deadlines.get(reopening.street)?.due else return []
-  var marks: List<Text> = ["due {clock.to_the_minute(due, night.start)}"]
-  lateness = reopening.lateness(night)
-  if lateness > 0 { marks.push("LATE {clock.span(lateness)}") }
-  marks
+// "set", "due 23:30" or "LATE 49m". It's empty if the street has no deadline.
+pub fn standing_in_brief(standing: Standing, start: Time) -> Text {
+  match standing {
+    :no_deadline => ""
+    :set => "set"
+    :due(due) => "due {clock.to_the_minute(due, start)}"
+    :late(_, lateness) => "LATE {clock.span(lateness)}"
+  }
+}
+
+// The same, but a late street has its deadline too, as in "due 23:30, LATE 49m".
+pub fn standing_in_full(standing: Standing, start: Time) -> Text {
+  brief = standing_in_brief(standing, start)
+  :late(due, _) = standing else return brief
+  "{standing_in_brief(:due(due), start)}, {brief}"
 }
 
 pub fn totals(planned: Plan) -> Text {
