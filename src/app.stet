@@ -1,8 +1,8 @@
 // The state of the interface, and what the foreman can do to it. There are no ports here.
-import ./clock { Seconds, Time }
 import ./job { Job, Pass }
-import ./order { Edit, Order, Place, Score }
-import ./search
+import ./notices
+import ./order { Edit, Order, Place }
+import ./search { Suggestion }
 import ./words
 
 // Work for the caller of the view, which has the files.
@@ -55,11 +55,6 @@ pub fn App.is_own_text(self, contents: [u8]) -> Bool {
 
 pub fn App.pass_count(self) -> Size { @order.job.passes.size }
 
-fn difference(seconds: Seconds) -> Text {
-  if seconds == 0 { return "at the same time" }
-  "{clock.span(seconds.abs())} {if seconds < 0 { "sooner" } else { "later" }}"
-}
-
 // Since `before`, just this edit has been made, and it's the next to undo. Or else it was refused
 // with a warning, and the order and the selection are as they were.
 spec fn App.has_tried(self, before: App, change: Edit, row: Int) -> Bool {
@@ -76,13 +71,11 @@ spec fn App.has_tried(self, before: App, change: Edit, row: Int) -> Bool {
 fn App.try_edit(edit self, change: Edit, done: Str) -> Bool {
   old_end = @order.plan.end
   @order.apply(change) catch refusal {
-    // A reason that ends with advice has its own period.
-    reason = words.refusal(@order.job.network, refusal)
-    @notice = :warning("Refused: {reason.trim_suffix(".")}.")
+    @notice = :warning(notices.refused(@order.job.network, refusal))
     return false
   }
 
-  @notice = :info("{done}. The truck is back {difference(@order.plan.end - old_end)}.")
+  @notice = :info(notices.edited(done, @order.plan.end - old_end))
   true
 }
 
@@ -132,38 +125,6 @@ pub fn App.reverse_selected(edit self) {
   }
 }
 
-fn change_in(what: Str, before: Str, after: Str) -> Text {
-  if before == after { "{what} still {after}" } else { "{what} {before} → {after}" }
-}
-
-fn changes(before: Score, after: Score, start: Time) -> Text {
-  late = [before, after].map(score => if score.lateness == 0 {
-    "none"
-  } else {
-    clock.span(score.lateness)
-  })
-
-  open = [before, after].map(score => clock.to_the_minute(score.all_open, start))
-  var back = [before, after].map(score => clock.to_the_minute(score.back, start))
-  if back[0] == back[1] and before.back != after.back {
-    back = [before, after].map(score => clock.to_the_second(score.back, start))
-  }
-
-  [
-    change_in("Lateness", late[0], late[1]),
-    change_in("All open", open[0], open[1]),
-    change_in("Back", back[0], back[1]),
-  ].join(", ")
-}
-
-// Names the street that's late by the most, if any is. On a line of its own, the name isn't broken.
-fn still_late(running_order: Order) -> Text {
-  night = running_order.job
-  worst = running_order.reopenings.max_by(found => found.lateness(night)) else return ""
-  if worst.lateness(night) == 0 { return "" }
-  "\n{night.network.streets[worst.street]} is still late, by {clock.span(worst.lateness(night))}."
-}
-
 // The selection stays on the same pass, or on the drive home.
 fn App.follow_pass(edit self, places: [Place]) {
   if @selected < places.size { @selected = order.position_in(places, @selected) }
@@ -189,11 +150,12 @@ spec fn App.has_at_most_rearranged(self, before: App) -> Bool {
 }
 
 // Takes a suggested order if the planner finds that it's better, whatever the search made of it.
-fn App.consider(edit self, places: [Place]) {
+fn App.consider(edit self, suggestion: Suggestion) {
   claim @has_at_most_rearranged(old self)
   claim @edits == old @edits or @order.score().beats((old @order).score())
 
-  @notice = :info("Found no better order.{still_late(@order)}")
+  Suggestion { places, is_cut_short } = suggestion
+  @notice = :info(notices.found_nothing(@order, is_cut_short))
 
   // A huge job is slow to plan, so it isn't planned again just to find that it's the same.
   if every at, place in places { place == Place { from: at } } { return }
@@ -204,11 +166,9 @@ fn App.consider(edit self, places: [Place]) {
     panic("the suggestion is refused: {words.refusal(@order.job.network, refusal)}")
   }
 
-  (old_score, new_score) = (@order.score(), suggested.score())
-  if new_score >= old_score { return }
+  if suggested.score() >= @order.score() { return }
 
-  summary = changes(old_score, new_score, @order.job.start)
-  @notice = :info("Reordered. {summary}.{still_late(suggested)}")
+  @notice = :info(notices.reordered(@order, suggested, is_cut_short))
   @order = suggested
   @edits.push(change)
   @follow_pass(places)
@@ -218,12 +178,7 @@ pub fn App.suggest(edit self) {
   claim @has_at_most_rearranged(old self)
   claim @edits == old @edits or @order.score().beats((old @order).score())
 
-  suggestion = search.suggest(@order)
-  @consider(suggestion.places)
-  if suggestion.is_cut_short and @notice is some(:info(text)) {
-    @notice = :info("{text} The job is too large to search in full.")
-  }
-
+  @consider(search.suggest(@order))
   @is_searching = false
 }
 

@@ -1,7 +1,9 @@
 import ./jobs { open }
 import ./samples { short_job }
 
-fn forward(positions: [Size]) -> List<Place> { positions.map(from => Place { from }) }
+fn forward(positions: [Size]) -> Suggestion {
+  Suggestion { places: positions.map(from => Place { from }), is_cut_short: false }
+}
 
 fn App.names(self) -> List<Text> { @order.job.passes.map(pass => pass.name) }
 
@@ -24,22 +26,27 @@ test "an order that's no better changes nothing" {
   expect state == App { ..before, notice: :info("Found no better order.") }
 }
 
+test "a search that was cut short says so last, whatever it found" {
+  (found, ending) = each(
+    (forward([0, 1, 2, 3, 4]), "Found no better order.\nMain St is still late, by 49m."),
+    (forward([2, 1, 4, 0, 3]), "→ 23:37.\nMain St is still late, by 16m."),
+  )
+  var state = open(samples.main_st_due)
+  state.consider(Suggestion { ..found, is_cut_short: true })
+  expect state.notice is some(:info(text))
+    and text.ends_with("{ending} The job is too large to search in full.")
+}
+
 test "one undo takes a suggestion back, and the selection stays on its pass both ways" {
   var state = open(short_job.replace("gal/mi\n", "gal/mi, either way\n"))
   state.selected = each(0..=5)
   before = copy state
-  var places = forward([1, 4, 0, 3, 2])
-  places[1].is_reversed = true
-  state.consider(places)
+  var suggestion = forward([1, 4, 0, 3, 2])
+  suggestion.places[1].is_reversed = true
+  state.consider(suggestion)
   expect state.order.job.passes[1] == before.order.job.passes[4].reversed()
   expect state.names().get(state.selected) == before.names().get(before.selected)
 
   state.undo()
   expect state == App { ..before, notice: state.notice } and state.is_saved()
-}
-
-test "an order that only gets the truck back sooner is better, and the notice has the seconds" {
-  before = Score { lateness: 0, all_open: 3600, back: 1790 }
-  expect changes(before, Score { ..before, back: 1789 }, 0)
-    == "Lateness still none, All open still 01:00, Back 00:29:50 → 00:29:49"
 }
