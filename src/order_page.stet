@@ -23,6 +23,14 @@ table Column | title: Str  | width: ui.Length | align: ui.Align {
   wet_paint  | "Wet paint" | :fixed(18)       | :left
 }
 
+const title_rows = 1
+
+// The map and the cones take a third of the page, so this leaves about a fifth for the steps.
+const list_percent_at_most = 47
+
+// That's room for the selected pass and one on each side of it.
+const rows_above_large_map = 3
+
 table verb_style(verb: sheet.Verb) -> Style {
   :drive            => styles.driving
   :paint            => styles.strong
@@ -44,15 +52,20 @@ fn Column.width_in(self, running_order: Order, screen_width: Size) -> ui.Length 
   :fixed(cells)
 }
 
-// This counts the row of titles.
+// The drive home has a row too.
+fn row_count(state: App) -> Size { state.pass_count() + 1 }
+
 fn list_height(state: App, page_height: Size) -> Size {
-  if state.is_map_large { 4 } else { min(state.pass_count() + 2, page_height * 47 / 100) }
+  if state.is_map_large { return title_rows + rows_above_large_map }
+  min(title_rows + row_count(state), page_height * list_percent_at_most / 100)
 }
 
 // The list would go by its height as last drawn, which depends on whether a search's notice has
 // appeared yet. So this takes Page Up and Page Down, and goes by its height with no notice.
 fn handle_page_keys(edit state: App, full_height: Size) {
-  step = max(list_height(state, full_height) - 2, 1)
+  // It goes by a row less than the list shows, so that one row stays in sight.
+  rows_shown = list_height(state, full_height) - title_rows
+  step = max(rows_shown - 1, 1)
   ui.intercept_keys(event => {
     match event {
       :key(:page_up, :plain) => state.selected = max(state.selected - step, 0)
@@ -96,7 +109,7 @@ fn pass_list(edit state: App, width: Size, height: Size) {
     }
   })
 
-  (count, selected) = (state.pass_count() + 1, state.selected)
+  (count, selected) = (row_count(state), state.selected)
   state.selected = ui.table_list(
     "passes",
     columns,

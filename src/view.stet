@@ -9,6 +9,11 @@ import ./sheet
 import ./styles
 import ./words
 
+const header_rows = 1
+const hint_rows = 1  // A notice takes the hints' place, and may need more.
+const header_gap = 2
+const least_width_for_totals = 80
+
 // This runs again after every key, so it changes the state only inside a handler.
 pub fn show(edit state: App, perform: fn(edit App, Request)) {
   // A search holds the screen up, so it waits for a frame that says so.
@@ -26,7 +31,7 @@ pub fn show(edit state: App, perform: fn(edit App, Request)) {
   ui.with_size((width, height) => {
     header(state, width)
     match state.page {
-      :order => order_page.show(edit state, max(height - 2, 0))
+      :order => order_page.show(edit state, max(height - header_rows - hint_rows, 0))
       :cones => cones_page.show(state.order, edit state.selected_street)
       :sheet => sheet_page(state)
     }
@@ -68,24 +73,29 @@ fn quit_dialog(edit state: App, perform: fn(edit App, Request)) {
 fn header(state: App, width: Size) {
   (night, planned) = (state.order.job, state.order.plan)
   title = "{if state.is_saved() { "" } else { "*" }}{night.title}"
-  var times: List<Text> = ["Back {clock.to_the_minute(planned.end, night.start)}"]
+  back = clock.to_the_minute(planned.end, night.start)
+  var figures: List<(Text, Style)> = [("Back {back}", styles.strong)]
   if state.order.reopenings.last() is some(last) {
-    times.push("All open {clock.to_the_minute(last.cone_time, night.start)}")
+    figures.push(("All open {clock.to_the_minute(last.cone_time, night.start)}", styles.strong))
   }
 
   lateness = state.order.lateness()
-  (late, totals) = ("Late {clock.span(lateness)}", words.totals(planned))
-  least_for_totals = if lateness == 0 {
-    80
-  } else {
-    max(80, tui.display_width("{title}  {times.join("  ")}  {late}  {totals}"))
+  if lateness > 0 {
+    figures.push(("Late {clock.span(lateness)}", styles.warning))
   }
 
-  ui.row(height: :fixed(1), gap: 2, children: () => {
+  // A long title is cut short to make room for the totals, unless a street is late.
+  totals = words.totals(planned)
+  taken =
+    tui.display_width(title) + figures.sum(((text, _)) => header_gap + tui.display_width(text))
+  all_fits = taken + header_gap + tui.display_width(totals) <= width
+  if width >= least_width_for_totals and (lateness == 0 or all_fits) {
+    figures.push((totals, Style {}))
+  }
+
+  ui.row(height: :fixed(header_rows), gap: header_gap, children: () => {
     ui.label(title, style: styles.strong, width: :fill)
-    for time in times { ui.label(time, style: styles.strong) }
-    if lateness > 0 { ui.label(late, style: styles.warning) }
-    if width >= least_for_totals { ui.label(totals) }
+    for (text, style) in figures { ui.label(text, style: style) }
   })
 }
 
