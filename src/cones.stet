@@ -5,9 +5,9 @@ import ./plan { Step, Stripe }
 import ./streets { CornerId, Network, StreetId }
 import ./wet { Line }
 
-// `line` is the last to dry. If that only crosses the street, `crossing` is where. `cone_time` is
-// to the second, and is rounded up to a minute wherever it's shown.
-pub data Reopening { street: StreetId, cone_time: Time, line: Line, crossing: CornerId? }
+// `line` is the last to dry. If that only crosses the street, `across_corner` is where. `cone_time`
+// is to the second, and is rounded up to a minute wherever it's shown.
+pub data Reopening { street: StreetId, cone_time: Time, line: Line, across_corner: CornerId? }
 
 pub spec fn is_on(network: Network, street: Int, corner: CornerId) -> Bool {
   any block in network.blocks {
@@ -132,8 +132,8 @@ fn once_dry(network: Network, steps: [Step], street: StreetId) -> Reopening? {
 
       line = Line { pass: step.turn, dry_at: leg.end + stripe.pass.drying_time }
       if last is some(found) and found.line.dry_at >= line.dry_at { continue }
-      crossing: CornerId? = if is_along { none } else { leg.hop.to }
-      last = Reopening { street, cone_time: line.dry_at, line, crossing }
+      across_corner: CornerId? = if is_along { none } else { leg.hop.to }
+      last = Reopening { street, cone_time: line.dry_at, line, across_corner }
     }
   }
 

@@ -1,18 +1,18 @@
 import ./job_file
 import ./samples
 
-// Each street with the minute that it reopens, and the corner where a crossing line holds it.
+// Each street with the minute that it reopens, and the corner where a line across it holds it.
 fn outline(passes: [Str]) -> Text {
   night = samples.six_corners_job(passes)
   network = night.network
   rows = schedule(night, plan.make(night).steps).map(found => {
-    crossing = if found.crossing is some(corner) {
+    across = if found.across_corner is some(corner) {
       " at {network.corners[corner].name}"
     } else {
       ""
     }
 
-    "{network.streets[found.street]} {found.cone_time / 60}{crossing}"
+    "{network.streets[found.street]} {found.cone_time / 60}{across}"
   })
 
   rows.join(", ")

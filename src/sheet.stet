@@ -74,8 +74,8 @@ fn row_for(night: Job, step: Step) -> Row {
   (verb, parts): (Verb, List<Text>) = match step.action {
     :drive(leg) => (:drive, [drive_text(night, [leg.hop])])
     :paint(stripe) => (:paint, [paint_text(night, step.turn, stripe)])
-    :wait(conflict) => (:wait, ["{span} at {here}:", "{words.crossing(night, conflict)}"])
-    :detour(conflict) => (:detour, [words.crossing(night, conflict)])
+    :wait(conflict) => (:wait, ["{span} at {here}:", "{words.wet_paint_ahead(night, conflict)}"])
+    :detour(conflict) => (:detour, [words.wet_paint_ahead(night, conflict)])
     :flush(color) => (:flush, ["{span} at {here}, and change to {color}"])
     :refill => (:refill, ["{span} at {here}, and fill every tank"])
   }

@@ -40,7 +40,7 @@ fn place(network: Network, spot: Spot) -> Text {
 }
 
 // Such as "would cross #1 on Main St G-H at 22:09:01, dry 22:34:01".
-pub fn crossing(night: Job, conflict: Conflict) -> Text {
+pub fn wet_paint_ahead(night: Job, conflict: Conflict) -> Text {
   reached = clock.to_the_second(conflict.reached_at, night.start)
   dry = clock.to_the_second(conflict.line.dry_at, night.start)
   "would cross #{conflict.line.pass + 1} {place(night.network, conflict.spot)} at {reached}, dry {dry}"
@@ -48,7 +48,7 @@ pub fn crossing(night: Job, conflict: Conflict) -> Text {
 
 // Which line keeps a street closed the longest.
 pub fn last_line(network: Network, reopening: Reopening) -> Text {
-  corner = reopening.crossing else return "#{reopening.line.pass + 1}"
+  corner = reopening.across_corner else return "#{reopening.line.pass + 1}"
   "#{reopening.line.pass + 1} across {network.corners[corner].name}"
 }
 
