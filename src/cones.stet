@@ -74,22 +74,19 @@ pub spec fn waits_only_for_set_time(night: Job, found: Reopening) -> Bool {
   }
 }
 
-// Nobody lifts the cones before the officer comes.
+// Nobody lifts the cones before the officer comes. `waits_only_for_set_time` implies this today,
+// but it restates the code's rule, so a mistake in that rule would be in both. This would catch it.
 pub spec fn is_never_early(night: Job, found: Reopening) -> Bool {
   every street, deadline in night.deadlines {
     if street == found.street and deadline.is_set { deadline.due <= found.cone_time }
   }
 }
 
+// The screen relies on this, since it gives the last time in the list as "All open".
 pub spec fn are_in_order(reopenings: [Reopening]) -> Bool {
   every later, found in reopenings {
     every at in 0..later { reopenings[at].cone_time <= found.cone_time }
   }
-}
-
-// The screen gives the last time in the list as "All open".
-pub spec fn ends_with_latest(reopenings: [Reopening]) -> Bool {
-  every found in reopenings { found.cone_time <= reopenings[reopenings.size - 1].cone_time }
 }
 
 fn corners_on(network: Network, street: StreetId) -> Set<CornerId> {
@@ -157,7 +154,7 @@ pub fn reopening(night: Job, steps: [Step], street: StreetId) -> Reopening? {
 
 // Every street that paint touches, soonest first.
 pub fn schedule(night: Job, steps: [Step]) -> List<Reopening> {
-  claim is_safe(night.network, steps, result) and ends_with_latest(result)
+  claim is_safe(night.network, steps, result)
   claim are_in_order(result)
   claim every found in result { is_prompt(night.network, steps, found) }
   claim every found in result { waits_only_for_set_time(night, found) }

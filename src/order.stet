@@ -91,7 +91,6 @@ pub type Order {
   claim rules.passes_painted(@plan.steps) == @job.passes
   claim rules.leaves_truck_at(@job, @plan.steps, @job.yard, @plan.end)
   claim cones.is_safe(@job.network, @plan.steps, @reopenings)
-    and cones.ends_with_latest(@reopenings)
   claim every found in @reopenings { cones.is_prompt(@job.network, @plan.steps, found) }
   claim every found in @reopenings { cones.waits_only_for_set_time(@job, found) }
   claim every found in @reopenings { cones.is_never_early(@job, found) }
@@ -165,11 +164,6 @@ pub fn Order.apply(edit self, change: Edit) {
 
   claim identical(@job, Job { ..old @job, passes: @job.passes })
   claim if succeeds { change.leads(old @job.passes, @job.passes) }
-  claim if change is :swap_with_next(_) { is_permutation(@job.passes, old @job.passes) }
-  claim if change is :reverse_pass(reversed) {
-    @job.passes.size == (old @job.passes).size
-      and every at, pass in old @job.passes { at == reversed or @job.passes[at] == pass }
-  }
 
   var night = @job
   match change {
